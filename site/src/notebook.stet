@@ -1,0 +1,81 @@
+// What the cartoonist has decided: the links that she has struck out, and the scenes that she has
+// set aside. Only the functions here can change a Notebook, and only `restore` lifts a strike.
+import json { Json }
+import time { Date }
+import ./web { Link }
+
+// Why a scene is set aside, and for how many days, counting the day itself.
+pub table Reason | days: Int {
+  drawn          | 30
+  passed         | 1
+}
+
+pub data Rest { reason: Reason, since: Date }
+
+pub type Notebook {
+  pub readonly struck: List<Link> = [],
+  // The keys are scenes' ids.
+  pub readonly rests: Map<Text, Rest> = Map(),
+}
+
+Notebook is Json
+
+pub fn Notebook.new() -> Notebook { Notebook {} }
+
+pub fn Notebook.has_struck(self, link: Link) -> Bool { @struck.any(it => it.matches(link)) }
+
+pub fn Notebook.strike(edit self, link: Link) {
+  claim @has_struck(link) and @has_struck(link.reversed())
+  claim every other: Link {
+    other.matches(link) or @has_struck(other) == (old self).has_struck(other)
+  }
+
+  claim identical(self, Notebook { ..old self, struck: @struck })
+
+  if not @has_struck(link) { @struck.push(link) }
+}
+
+pub fn Notebook.restore(edit self, link: Link) {
+  claim not @has_struck(link)
+  claim every other: Link {
+    other.matches(link) or @has_struck(other) == (old self).has_struck(other)
+  }
+
+  claim identical(self, Notebook { ..old self, struck: @struck })
+
+  @struck.retain(it => not it.matches(link))
+}
+
+// A rest that's dated in the future, as when the clock has been put back, isn't over yet.
+pub fn Rest.days_left(self, today: Date) -> Int {
+  max(0, Int(@since.day_number()) + @reason.days - Int(today.day_number()))
+}
+
+pub fn Notebook.is_resting(self, scene: Str, today: Date) -> Bool {
+  @rests.get(scene) is some(rest) and rest.days_left(today) > 0
+}
+
+// Passing over a scene never cuts short the longer rest that it got by being drawn.
+pub fn Notebook.set_aside(edit self, scene: Str, reason: Reason, today: Date) {
+  claim every day: Date {
+    if 0 <= Int(day.day_number()) - Int(today.day_number()) < reason.days {
+      @is_resting(scene, day)
+    }
+  }
+
+  claim every other: Text, day: Date {
+    if (old self).is_resting(other, day) { @is_resting(other, day) }
+  }
+
+  claim identical(self, Notebook { ..old self, rests: @rests })
+
+  if @rests.get(scene) is some(rest) and rest.days_left(today) > reason.days { return }
+  @rests[scene] = Rest { reason, since: today }
+}
+
+pub fn Notebook.bring_back(edit self, scene: Str) {
+  claim every day: Date { not @is_resting(scene, day) }
+  claim identical(self, Notebook { ..old self, rests: @rests })
+
+  @rests.swap_remove(scene)
+}

@@ -1,0 +1,34 @@
+pub fn day(text: Str) -> Date { Date.parse(text) else panic("{text} isn't a date") }
+
+test "a link is struck out once, and can be restored from either end" {
+  var notebook = Notebook()
+  notebook.strike(Link.between("budget", "leak"))
+  notebook.strike(Link.between("leak", "budget"))
+  notebook.strike(Link.between("leak", "tap"))
+  expect notebook.struck.size == 2
+  notebook.restore(Link.between("leak", "budget"))
+  expect notebook.struck == [Link.between("leak", "tap")]
+}
+
+test "a drawn scene rests for thirty days, and one that's passed over for a day" {
+  var notebook = Notebook()
+  notebook.set_aside("ark", :drawn, day("2027-01-08"))
+  notebook.set_aside("dike", :passed, day("2027-01-08"))
+  expect notebook.is_resting("ark", day("2027-02-06"))
+  expect not notebook.is_resting("ark", day("2027-02-07"))
+  expect notebook.is_resting("dike", day("2027-01-08"))
+  expect not notebook.is_resting("dike", day("2027-01-09"))
+  expect not notebook.is_resting("boat", day("2027-01-08"))
+}
+
+test "neither a pass nor a clock that's put back ends a drawn scene's rest" {
+  var notebook = Notebook()
+  notebook.set_aside("ark", :drawn, day("2027-01-08"))
+  notebook.set_aside("ark", :passed, day("2027-01-09"))
+  expect notebook.is_resting("ark", day("2027-02-06"))
+  expect notebook.is_resting("ark", day("2020-01-01"))
+}
+
+test "a notebook reads back as it was saved" (notebook: Notebook) {
+  expect json.try_decode<Notebook>(json.encode(notebook)) == notebook
+}
