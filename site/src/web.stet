@@ -23,7 +23,7 @@ pub fn Web.without(self, struck: [Link]) -> Web {
     result.links.has(link) == (@links.has(link) and not struck.any(it => it.matches(link)))
   }
 
-  claim result.general == @general
+  claim identical(result.general, @general)
 
   Web { links: @links.filter(link => not struck.any(it => it.matches(link))), general: @general }
 }

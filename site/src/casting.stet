@@ -1,0 +1,80 @@
+// Casts two subjects as two different parts of one scene.
+import ./chains { Chains }
+import ./scenes { Part, Scene }
+import ./web { Link, Web }
+
+// The part that stands for a subject, and the chain that leads from the subject to it.
+pub data Role { part: Part, chain: List<Link> }
+
+// A role for each of the two subjects.
+pub data Casting { first: Role, second: Role }
+
+// Castings are ranked by their links in all, and then by the very general words among those.
+pub fn Casting.cost(self, web: Web) -> (Int, Int) {
+  (
+    @first.chain.size + @second.chain.size,
+    web.vagueness(@first.chain) + web.vagueness(@second.chain),
+  )
+}
+
+pub spec fn is_role(scene: Scene, found: Chains, role: Role) -> Bool {
+  scene.parts.has(role.part) and found.get(scene.stop(role.part)) == role.chain
+}
+
+pub spec fn are_apart(casting: Casting) -> Bool {
+  casting.first.part.name != casting.second.part.name
+}
+
+pub spec fn is_cast(scene: Scene, firsts: Chains, seconds: Chains, casting: Casting) -> Bool {
+  are_apart(casting)
+    and is_role(scene, firsts, casting.first)
+    and is_role(scene, seconds, casting.second)
+}
+
+// The parts of a scene that a subject reaches.
+fn roles(scene: Scene, found: Chains) -> List<Role> {
+  claim every role: Role { result.has(role) == is_role(scene, found, role) }
+
+  var roles = List<Role>()
+  for part in scene.parts {
+    if found.get(scene.stop(part)) is some(chain) { roles.push(Role { part, chain }) }
+  }
+
+  roles
+}
+
+// Every way to cast the two subjects in a scene, with the best first.
+pub fn castings(web: Web, scene: Scene, firsts: Chains, seconds: Chains) -> List<Casting> {
+  claim every it: Casting { result.has(it) == is_cast(scene, firsts, seconds, it) }
+  claim every i in 0..result.size {
+    every j in i..result.size { result[i].cost(web) <= result[j].cost(web) }
+  }
+
+  pairs(roles(scene, firsts), roles(scene, seconds)).sorted_by(casting => casting.cost(web))
+}
+
+fn pairs(firsts: [Role], seconds: [Role]) -> List<Casting> {
+  claim every it: Casting {
+    result.has(it) == (are_apart(it) and firsts.has(it.first) and seconds.has(it.second))
+  }
+
+  var all = List<Casting>()
+  for i, first in firsts {
+    invariant every it: Casting {
+      all.has(it) == (are_apart(it) and firsts[..i].has(it.first) and seconds.has(it.second))
+    }
+
+    spec before = all
+    for j, second in seconds {
+      invariant every it: Casting {
+        all.has(it)
+          == (before.has(it)
+            or (are_apart(it) and it.first == first and seconds[..j].has(it.second)))
+      }
+
+      if first.part.name != second.part.name { all.push(Casting { first, second }) }
+    }
+  }
+
+  all
+}

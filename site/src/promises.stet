@@ -1,0 +1,77 @@
+// What a result has to be, in terms that don't depend on how it's found. None of this ever runs.
+import ./casting { Casting, Role, are_apart }
+import ./chains { leads }
+import ./notebook { Notebook }
+import ./scenes { Scene }
+import ./search { Brief, Metaphor }
+import ./web { Link, Web }
+
+// The role is a part of the scene, and its chain leads there from the subject, within the reach, by
+// links of the web that she hasn't struck out.
+pub spec fn is_supported(
+  web: Web,
+  notebook: Notebook,
+  scene: Scene,
+  subject: Text,
+  reach: Size,
+  role: Role,
+) -> Bool {
+  scene.parts.has(role.part)
+    and leads(web, :word(subject), role.chain, scene.stop(role.part), reach)
+    and (every link in role.chain { not notebook.has_struck(link) })
+}
+
+// Each subject has a part of its own, and a chain that supports it.
+pub spec fn fits(
+  web: Web,
+  notebook: Notebook,
+  brief: Brief,
+  scene: Scene,
+  casting: Casting,
+) -> Bool {
+  are_apart(casting)
+    and is_supported(web, notebook, scene, brief.first, brief.reach, casting.first)
+    and is_supported(web, notebook, scene, brief.second, brief.reach, casting.second)
+}
+
+// The scene is among the results, with a casting that's at least as good as `rival`.
+pub spec fn is_offered(web: Web, results: [Metaphor], scene: Scene, rival: Casting) -> Bool {
+  any it in results { it.scene == scene and it.best().cost(web) <= rival.cost(web) }
+}
+
+pub spec fn are_in_order(web: Web, results: [Metaphor]) -> Bool {
+  every i in 0..results.size {
+    every j in i..results.size { results[i].best().cost(web) <= results[j].best().cost(web) }
+  }
+}
+
+// The last two are the harms that must never happen, in words that share no helper with the search.
+
+// A result never shows her a pair that she has struck out, whichever way round it is.
+pub proof fn strikes_hold(
+  web: Web,
+  notebook: Notebook,
+  brief: Brief,
+  scene: Scene,
+  casting: Casting,
+  shown: Link,
+  struck: Link,
+) {
+  require fits(web, notebook, brief, scene, casting) and notebook.struck.has(struck)
+  require casting.first.chain.has(shown) or casting.second.chain.has(shown)
+  claim (shown.from, shown.to) != (struck.from, struck.to)
+  claim (shown.from, shown.to) != (struck.to, struck.from)
+}
+
+// A result that leans on a general word never sits above an equally short one that leans on none.
+pub proof fn vague_results_sink(web: Web, results: [Metaphor], vague: Size, specific: Size) {
+  require are_in_order(web, results) and vague < results.size and specific < results.size
+  require links_of(results[vague]).size == links_of(results[specific]).size
+  require any link in links_of(results[vague]) { web.general.has(link.to) }
+  require every link in links_of(results[specific]) { not web.general.has(link.to) }
+  claim specific < vague
+}
+
+spec fn links_of(found: Metaphor) -> [Link] {
+  found.castings[0].first.chain + found.castings[0].second.chain
+}
