@@ -10,6 +10,10 @@ pub data Link { from: Stop, to: Stop }
 // `general` has the very general words, such as "thing", which are linked to almost anything.
 pub data Web { links: List<Link>, general: Set<Stop> }
 
+pub fn Stop.word_text(self) -> Text? {
+  if self is :word(text) { text } else { none }
+}
+
 pub fn Link.between(from: Str, to: Str) -> Link { Link { from: :word(from), to: :word(to) } }
 
 pub fn Link.reversed(self) -> Link { Link { from: @to, to: @from } }

@@ -1,0 +1,9 @@
+// The catalog that comes with the page.
+import ./catalog_reader { read_catalog }
+import ./scenes { Kind, Scene }
+
+const words_text: Str = embed "catalog/words.txt"
+const general_text: Str = embed "catalog/general.txt"
+const sayings_text: Str = embed "catalog/sayings.txt"
+
+pub const catalog = read_catalog(words_text, general_text, [(Kind.saying, sayings_text)])

@@ -1,0 +1,21 @@
+import ./notebook { Notebook, day }
+import ./search { Brief, find }
+
+test "a budget and a flood suggest bailing out a leaking boat" {
+  brief = Brief { first: "budget", second: "flood", reach: 3 }
+  best = find(catalog.web, catalog.scenes, Notebook(), brief, day("2027-01-08"))[0]
+  expect best.scene.title == "Bailing out a leaking boat"
+}
+
+test "every scene has an id of its own, and at least three different parts" {
+  expect Set.of(catalog.scenes.map(scene => scene.id)).size == catalog.scenes.size
+  for scene in catalog.scenes {
+    expect Set.of(scene.parts.map(part => part.name)).size == scene.parts.size >= 3
+  }
+}
+
+test "every word is linked to some other word, and none to itself" {
+  expect not catalog.web.links.any(link => link.from == link.to)
+  linked = Set.of(catalog.web.links.filter_map(link => link.to.word_text()))
+  expect catalog.words.filter(word => not linked.has(word)) == []
+}
