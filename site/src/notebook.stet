@@ -18,7 +18,7 @@ pub type Notebook {
   pub readonly rests: Map<Text, Rest> = Map(),
 }
 
-Notebook is Json
+pub Notebook is Json
 
 pub fn Notebook.new() -> Notebook { Notebook {} }
 

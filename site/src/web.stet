@@ -14,6 +14,13 @@ pub fn Stop.word_text(self) -> Text? {
   if self is :word(text) { text } else { none }
 }
 
+pub fn Stop.label(self) -> Text {
+  match self {
+    :word(text) => text
+    :part(_, name) => "the {name}"
+  }
+}
+
 pub fn Link.between(from: Str, to: Str) -> Link { Link { from: :word(from), to: :word(to) } }
 
 pub fn Link.reversed(self) -> Link { Link { from: @to, to: @from } }
