@@ -12,9 +12,9 @@
   --rule: light-dark(#d9cfba, #48423a);
 }
 
-/* Each subject keeps its color everywhere: a dark one for text and lines, and a pale wash. */
-.first { --tone: light-dark(#a93c14, #ffa877); --wash: #ffc48f }
-.second { --tone: light-dark(#145f8f, #83c9f2); --wash: #a9dcf5 }
+/* Each subject keeps its color everywhere: deep on paper, a tone for text, and a pale wash. */
+.first { --deep: #a93c14; --tone: light-dark(var(--deep), #ffa877); --wash: #ffc48f }
+.second { --deep: #145f8f; --tone: light-dark(var(--deep), #83c9f2); --wash: #a9dcf5 }
 
 body { background: var(--desk); color: var(--ink) }
 h1, h2, h3 { font-family: var(--font-heading); letter-spacing: 0; margin: 0 }

@@ -12,7 +12,7 @@ pub fn top_chain(tab: BrowserTab, side: Str) -> List<Text> {
 test "the page opens on a budget and a flood, with both chains shown" {
   tab = open_tab("/")
   expect titles(tab)[0] == "Bailing out a leaking boat"
-  expect top_chain(tab, "first") == ["budget", "afloat", "the boat"]
+  expect top_chain(tab, "first") == ["budget", "deficit", "the leak"]
   expect top_chain(tab, "second") == ["flood", "the sea"]
   expect tab.texts(css(".facts"))[0] == "No. 1 · Saying · 3 links"
 }
@@ -42,4 +42,16 @@ test "close chains have at most two links" {
   expect tab.count(too_long) > 0
   tab.type("Chains", "Close: up to 2 links")
   expect tab.count(too_long) == 0 and titles(tab)[0] == "Bailing out a leaking boat"
+}
+
+test "the sketch colors each subject's part, and points its label there" {
+  tab = open_tab("/?first=flood&second=budget")
+  card = ".metaphor:first-child"
+  expect tab.attribute(css("{card} .drawing .first"), "data-part") == "sea"
+  expect tab.attribute(css("{card} .drawing .second"), "data-part") == "leak"
+  expect tab.texts(css("{card} .label text")) == ["flood", "budget"]
+
+  // The sea's point is to the right of the leak's, so its label is on the right.
+  expect tab.attribute(css("{card} .label.first path"), "d") == "M238 -20Q238 79 288 178"
+  expect tab.attribute(css("{card} .label.second path"), "d") == "M82 -20Q82 40 100 100"
 }

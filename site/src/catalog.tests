@@ -1,3 +1,4 @@
+import ./drawings
 import ./notebook { Notebook, day }
 import ./search { Brief, find }
 
@@ -18,4 +19,13 @@ test "every word is linked to some other word, and none to itself" {
   expect not catalog.web.links.any(link => link.from == link.to)
   linked = Set.of(catalog.web.links.filter_map(link => link.to.word_text()))
   expect catalog.words.filter(word => not linked.has(word)) == []
+}
+
+test "every part has a drawing that can take a wash, and a point on the sheet for its label" {
+  for scene in catalog.scenes {
+    for part in scene.parts {
+      expect drawings.shapes_of(scene, part).any(shape => shape.paint == :wash)
+      expect 0 < part.x < 320 and 0 < part.y < 200
+    }
+  }
 }

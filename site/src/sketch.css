@@ -1,0 +1,22 @@
+/* A sketch is ink on paper in the dark too. */
+.sketch { display: block; width: 100%; height: auto; background: #fffdf7; border: 2px solid #24201b }
+
+.drawing { fill: #fffdf7; stroke: #24201b; stroke-width: 1.8; stroke-linecap: round; stroke-linejoin: round }
+.drawing g { transition: fill 0.3s }
+.line, .dots { fill: none }
+.dots { stroke-dasharray: 2 8 }
+.ink { fill: #24201b }
+.drawing .first, .drawing .second { fill: var(--wash) }
+
+.label path { fill: none; stroke: var(--deep); stroke-width: 1.4 }
+.label circle { fill: var(--deep); stroke: #fffdf7 }
+.label rect { fill: var(--wash); stroke: #24201b; stroke-width: 1.5 }
+
+.label text {
+  fill: #24201b;
+  font-family: "Chalkboard SE", "Comic Neue", "Segoe Print", var(--font-sans);
+  font-weight: 700;
+  text-anchor: middle;
+  text-transform: uppercase;
+  dominant-baseline: central;
+}
