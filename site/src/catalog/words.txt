@@ -243,3 +243,34 @@ trust: faith, promise, lie
 manager: consultant, boss, target
 outrage: insult, anger, headline
 smear: insult, rumour, mud
+demand: queue, shortage, consumer, waiting list, energy
+defences: army, sandbag, shield, border, hacking
+volunteer: charity, sandbag, firefighter, activist
+activist: protest, petition, boycott, climate
+boycott: consumer, sanctions, outrage
+petition: complaint, parliament, voter
+favourite: poll, athlete, incumbent, celebrity
+incumbent: election, president, prime minister, monopoly
+head start: heir, inequality, race, superpower
+speed: train, car, rocket, internet, start-up
+slow progress: bureaucracy, peace talks, reform, traffic, courts
+persistence: science, strike, cycling, opposition
+industry: factory, growth, mining, tourism, fishing, emissions
+revenue: tax, tariff, advertising, oil, lottery
+greed: bonus, billionaire, landlord, corruption, hoard
+predator: fraud, loan, monopoly, casino, wildlife
+extremism: terrorism, populism, echo chamber, anger
+wool: sheep, clothes, winter
+free offer: advertising, social media, gift, foreign aid
+sovereignty: border, referendum, constitution, treaty
+city: mayor, traffic, housing, council
+ambition: campaign, space, flagship, start-up, minister
+scrutiny: inquiry, auditor, free press, camera, judge
+founder: start-up, big tech, crypto
+feast: christmas, food, bonus, palace
+flattery: adviser, dictator, celebrity, diplomacy
+contingency: insurance, emergency, savings, evacuation
+deregulation: regulation, lobbying, privatisation, bank
+salesman: advertising, shop, hype, consultant
+decree: dictator, president, lockdown, ban
+ban: censorship, smoking, guns, plastic, doping

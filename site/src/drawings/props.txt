@@ -50,3 +50,36 @@ liner
 deck-chair
   wash M-14-26q2 18 24 16l2 4q-28 3-31-19z
   line M-17-27l25 27M12-9l-26 9M-13-22l-6 22
+
+sheep
+  line M-12-12v12M10-12v12
+  wash M-18-14a8 8 0 0 1-3-14a9 9 0 0 1 14-7a9 9 0 0 1 15 0a9 9 0 0 1 12 9a8 8 0 0 1-4 13a10 10 0 0 1-17 2a10 10 0 0 1-17-3z
+  ink M16-36q14-2 16 12q-10 6-16-4l-6-2z
+
+crown
+  wash M-10 0l-3-15 8 6 5-10 5 10 8-6-3 15z
+
+rat
+  line M-14-4q-12 2-14-12M-6-1v3M6-1v3
+  wash M-15-1q0-17 17-14q10 3 17 13z
+  oval 6 -15 4 4
+  oval 11 -7 .4 .4
+
+bird
+  wash M-16-12l10 3q4-14 13-9l3 3 7 2-7 2q0 11-12 9q-9-2-14-10z
+  oval 5 -14 .4 .4
+  line M-1 0v5M3 0v5
+
+note
+  line M6 0v-22q8 3 9 11
+  oval 0 0 6 5
+
+imp
+  wash M-8-2q-8-12-22-8q6 4 4 12q8-4 10 4q4-4 9-2zM8-2q8-12 22-8q-6 4-4 12q-8-4-10 4q-4-4-9-2z
+  wash M-8-4v-10l5 5h6l5-5v10q3 14-8 14t-8-14z
+  line M-5-3l3 2M5-3l-3 2M-3 5h6
+
+house
+  wash M-16 0v-24h32v24z
+  wash M-21-24l21-18 21 18z
+  line M-4 0v-14h8v14
