@@ -5,7 +5,11 @@ import ./scenes { Kind, Scene }
 const words_text: Str = embed "catalog/words.txt"
 const general_text: Str = embed "catalog/general.txt"
 const fables_text: Str = embed "catalog/fables.txt"
+const stock_text: Str = embed "catalog/stock.txt"
 const sayings_text: Str = embed "catalog/sayings.txt"
 
-pub const catalog =
-  read_catalog(words_text, general_text, [(Kind.saying, sayings_text), (Kind.fable, fables_text)])
+pub const catalog = read_catalog(words_text, general_text, [
+  (Kind.saying, sayings_text),
+  (Kind.fable, fables_text),
+  (Kind.stock, stock_text),
+])

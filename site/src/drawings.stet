@@ -16,9 +16,10 @@ type Drawings = Map<Text, List<Shape>>
 
 const props_text: Str = embed "drawings/props.txt"
 const fables_text: Str = embed "drawings/fables.txt"
+const stock_text: Str = embed "drawings/stock.txt"
 const sayings_text: Str = embed "drawings/sayings.txt"
 
-const drawings = read_drawings([props_text, sayings_text, fables_text].join("\n"))
+const drawings = read_drawings([props_text, sayings_text, fables_text, stock_text].join("\n"))
 
 pub fn backdrop(scene: Scene) -> [Shape] { drawings.get(scene.id) else [] }
 

@@ -274,3 +274,16 @@ deregulation: regulation, lobbying, privatisation, bank
 salesman: advertising, shop, hype, consultant
 decree: dictator, president, lockdown, ban
 ban: censorship, smoking, guns, plastic, doping
+village: farming, council, flood, shop, tradition
+neglect: infrastructure, care home, potholes, rot, homelessness
+creditor: debt, bank, loan, bankruptcy, eviction
+compromise: coalition, treaty, bargaining, debate
+rope: rescue, ship, chain
+negotiator: peace talks, trade, strike, ransom
+funding: budget, science, art, school, donor, foreign aid
+candidate: election, campaign, debate, poll
+student: university, exam, student loan, protest
+promotion: jobs, office, ladder, football
+tradition: monarchy, religion, christmas, newspaper, history
+token gesture: recycling, ribbon, summit, apology
+apology: scandal, excuse, resignation, spokesperson

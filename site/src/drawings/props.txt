@@ -83,3 +83,15 @@ house
   wash M-16 0v-24h32v24z
   wash M-21-24l21-18 21 18z
   line M-4 0v-14h8v14
+
+domino
+  wash M-20-70h20v70h-20z
+  line M-17-35h14M-10-54h.5M-13-24h.5M-7-12h.5
+
+coin
+  oval 0 0 12 5
+
+puller
+  line M-2-16l10 16h6M2-18l20 16 5-3
+  put bust @ translate(0 -16) rotate(-26)
+  line M-8-34l22 2
