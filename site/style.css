@@ -65,6 +65,11 @@ p { margin: 0 }
 .reach { display: flex; align-items: center; gap: 0.5rem; color: var(--pencil) }
 .reach select { width: auto }
 
+.tally { margin-block: 0.9rem; color: var(--pencil) }
+.tally strong { color: var(--ink) }
+
+[tabindex="-1"]:focus { outline: none }
+
 .cards { display: grid; grid-template-columns: repeat(auto-fill, minmax(min(100%, 20rem), 1fr)); gap: 1.4rem }
 
 .metaphor {
@@ -78,6 +83,7 @@ p { margin: 0 }
   box-shadow: 0 2px 6px #3a2c1014;
 
   h3 { font-size: 1.3rem; line-height: 1.2 }
+  footer { display: flex; flex-wrap: wrap; gap: 0.2rem; margin-top: auto; padding-top: 0.6rem; border-top: 1px solid var(--rule) }
 }
 
 .facts { color: var(--pencil); font-size: 0.72rem; font-weight: 600; letter-spacing: 0.06em; text-transform: uppercase }

@@ -1,3 +1,5 @@
+import widgets/toasts
+import widgets/tooltips
 import ./card { Card }
 import ./catalog { catalog }
 import ./desk
@@ -49,11 +51,17 @@ view Page(
           }
         </select>
       </label>
-      <div class="cards">
+      <p class="tally" role="status">
+        <strong>"{@metaphors.size} of {catalog.scenes.size} scenes"</strong>
+        " touch both. Strike out any link that's too weak, until a few remain."
+      </p>
+      <div class="cards" tabindex="-1">
         for i, metaphor in @metaphors key metaphor.scene.id {
           <Card rank={i + 1} brief={@brief} metaphor={metaphor}/>
         }
       </div>
     </main>
+    <toasts.ToastList/>
+    <tooltips.Tooltips/>
   </div>
 }

@@ -8,4 +8,29 @@
 .part { padding: 0.1rem 0.55rem; border-radius: 3px; background: var(--wash); color: #24201b; font-weight: 600 }
 .general { color: var(--pencil); font-size: 0.7rem; font-style: italic; line-height: 1 }
 
-.link-line { width: 2px; height: 1.5rem; background: var(--tone) }
+.strike {
+  display: grid;
+  place-items: center;
+  width: 5rem;
+  height: 1.85rem;
+  min-height: 0;
+  padding: 0;
+  background: linear-gradient(var(--tone) 0 0) center / 2px 100% no-repeat;
+  cursor: pointer;
+}
+
+.strike span {
+  display: grid;
+  place-items: center;
+  width: 1rem;
+  height: 1rem;
+  border: 1px solid var(--tone);
+  border-radius: 50%;
+  background: var(--sheet);
+  color: var(--tone);
+  transition: scale 0.12s;
+}
+
+.strike :global(svg) { width: 0.65rem; height: 0.65rem; stroke-width: 3 }
+.strike:is(:hover, :focus-visible) span { scale: 1.35; background: var(--tone); color: var(--sheet) }
+.strike:is(:hover, :focus-visible) + .stop { text-decoration: line-through }

@@ -2,11 +2,16 @@
 import locale
 import storage
 import time { Date }
+import widgets/toasts
 import ./catalog { catalog }
-import ./notebook { Notebook }
+import ./notebook { Notebook, Reason }
+import ./scenes { Scene }
 import ./search { Brief, Metaphor }
+import ./web { Link }
+import ./wording { strike_notice }
 
-live saved = storage.slot("notebook", Notebook())
+// The last few strikes have to outlast a browser that crashes, which they might not in `:local`.
+live saved = storage.slot("notebook", Notebook(), area: :unsent)
 
 pub live notebook = @saved.value
 pub var today = local_today()
@@ -23,4 +28,35 @@ task follow_the_date {
 
 pub fn metaphors_for(brief: Brief) -> List<Metaphor> {
   search.find(catalog.web, catalog.scenes, @notebook, brief, @today)
+}
+
+pub fn strike(link: Link, brief: Brief) {
+  before = metaphors_for(brief).size
+  @saved.change(it => it.strike(link))
+  offer_undo(strike_notice(link, before - metaphors_for(brief).size), :restore(link))
+}
+
+pub fn restore(link: Link) { @saved.change(it => it.restore(link)) }
+
+pub fn set_aside(scene: Scene, reason: Reason) {
+  day = local_today()
+  @today = day
+  @saved.change(it => it.set_aside(scene.id, reason, day))
+  until = if reason == :drawn { "for {reason.days} days" } else { "until tomorrow" }
+  offer_undo("“{scene.title}” is set aside {until}.", :bring_back(scene.id))
+}
+
+pub fn bring_back(scene: Str) { @saved.change(it => it.bring_back(scene)) }
+
+type Undo = restore(Link) | bring_back(Text)
+
+// Only the latest change has a toast, so that a run of them doesn't bury the results.
+action offer_undo(notice: Text, undo: Undo) {
+  restart if running
+
+  if not await toasts.show_with_button(notice, "Undo") { return }
+  match undo {
+    :restore(link) => restore(link)
+    :bring_back(scene) => bring_back(scene)
+  }
 }

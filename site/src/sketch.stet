@@ -3,18 +3,13 @@ import ./casting { Casting }
 import ./drawings { Shape, backdrop, shapes_of }
 import ./scenes { Part, Scene }
 import ./search { Brief }
+import ./wording { casting_name }
 
 // The labels sit in a band above the drawing, one in each half, so they can never overlap.
 const left_label_x = 82
 const right_label_x = 238
 const label_y = -20
 const widest_label = 140.0
-
-// "budget as the boat, and flood as the sea"
-pub fn describe(brief: Brief, casting: Casting) -> Text {
-  (first, second) = (casting.first.part.name, casting.second.part.name)
-  "{brief.first} as the {first}, and {brief.second} as the {second}"
-}
 
 pub view LabeledSketch(scene: Scene, brief: Brief, casting: Casting) {
   (first, second) = (casting.first.part, casting.second.part)
@@ -28,7 +23,7 @@ pub view LabeledSketch(scene: Scene, brief: Brief, casting: Casting) {
     class="sketch"
     viewBox="0 -42 320 242"
     role="img"
-    aria-label="Sketch with {describe(brief, casting)}"
+    aria-label="Sketch with {casting_name(brief, casting)}"
   >
     <Drawing scene={scene} casting={casting}/>
     <Label class="first" text={brief.first} x={first_x} part={first}/>

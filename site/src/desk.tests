@@ -1,0 +1,80 @@
+import test_tabs { browser_only, css, open_blank_tab, open_tab, wait }
+import ./app { titles, top_chain }
+
+with test_tabs
+
+const boat = "Bailing out a leaking boat"
+const dike = "The boy with his finger in the dike"
+
+// The button that strikes out a link, on one scene's card.
+pub fn link_on(title: Str, link: Str) -> Text {
+  css(".metaphor[aria-label=\"{title}\"] [aria-label=\"Strike out {link}\"]")
+}
+
+fn shown(link: Str) -> Text { css("[aria-label=\"Strike out {link}\"]") }
+
+test "a struck link leaves every card, and a scene with another chain stays" {
+  tab = open_tab("/")
+  expect tab.count(shown("budget – deficit")) == 2
+  tab.click(link_on(boat, "budget – deficit"))
+  expect tab.count(shown("budget – deficit")) == 0
+  expect top_chain(tab, "first") == ["budget", "afloat", "the boat"]
+}
+
+test "the scenes that needed a link go with it, and Undo brings them back" {
+  tab = open_tab("/")
+  before = titles(tab)
+  tab.click(link_on("The desert island", "flood – village"))
+  expect tab.texts(css(".tally strong")) == ["18 of 48 scenes"]
+  expect tab.is_visible("Struck out flood – village. 2 scenes went with it.")
+  tab.click("Undo")
+  expect titles(tab) == before and tab.texts(css(".tally strong")) == ["20 of 48 scenes"]
+}
+
+test "a strike holds after a reload, for other subjects and in the other direction" {
+  tab = open_tab("/?first=deficit&second=flood&reach=wild")
+  expect tab.count(shown("deficit – budget")) > 0
+  tab.visit("/")
+  tab.click(link_on(boat, "budget – deficit"))
+  tab.visit("/?first=deficit&second=flood&reach=wild")
+  expect tab.count(shown("deficit – budget")) == 0 and not titles(tab).is_empty()
+}
+
+test "two tabs keep each other's strikes, and Undo takes back only its own" {
+  (one, other) = (open_tab("/"), open_tab("/"))
+  one.click(link_on(boat, "budget – deficit"))
+  other.click(link_on(boat, "flood – the sea"))
+  expect one.count(shown("flood – the sea")) == 0 and other.count(shown("budget – deficit")) == 0
+  one.click("Undo")
+  expect other.count(shown("flood – the sea")) == 0 and other.count(shown("budget – deficit")) > 0
+}
+
+test "a strike holds on the page when the browser has no room to save it" {
+  tab = open_tab("/")
+  tab.set_storage_full(true)
+  tab.click(link_on(boat, "budget – deficit"))
+  tab.click(link_on(boat, "flood – the sea"))
+  expect tab.count(shown("budget – deficit")) == 0 and tab.count(shown("flood – the sea")) == 0
+}
+
+test "a scene that's passed over comes back the next day, and a drawn one doesn't" {
+  tab = open_tab("/")
+  tab.click("Drawn lately: {boat}")
+  tab.click("Not today: {dike}")
+  expect titles(tab)[0] == "Walking a tightrope"
+  wait(24h)
+  expect titles(tab)[0] == dike
+  tab.close()
+  wait(24h * 28)
+  expect titles(open_tab("/"))[0] == dike
+}
+
+test "a double click strikes out one link, and not the one that takes its place" {
+  tab = open_tab("/")
+  place = tab.bounding_box(link_on(boat, "budget – deficit"))
+  tab.double_click(link_on(boat, "budget – deficit"))
+  expect tab.bounding_box(link_on(boat, "budget – afloat")).overlaps(place)
+  expect top_chain(tab, "first") == ["budget", "afloat", "the boat"]
+  tab.double_click("Not today: {boat}")
+  expect titles(tab)[0] == dike
+}

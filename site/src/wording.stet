@@ -1,0 +1,22 @@
+// The phrases that several parts of the page share.
+import ./casting { Casting }
+import ./search { Brief }
+import ./web { Link }
+
+pub fn link_name(link: Link) -> Text { "{link.from.label()} – {link.to.label()}" }
+
+pub fn casting_name(brief: Brief, casting: Casting) -> Text {
+  (first, second) = (casting.first.part.name, casting.second.part.name)
+  "{brief.first} as the {first}, and {brief.second} as the {second}"
+}
+
+// What a strike did, from the number of scenes that it ruled out.
+pub fn strike_notice(link: Link, lost: Int) -> Text {
+  effect = if lost == 0 {
+    "No scene depended on it alone"
+  } else {
+    "{lost.with_noun("scene", "scenes")} went with it"
+  }
+
+  "Struck out {link_name(link)}. {effect}."
+}
