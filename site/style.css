@@ -62,10 +62,15 @@ p { margin: 0 }
   .floating-panel { font: 1rem var(--font-sans) }
 }
 
+.toolbar { display: flex; flex-wrap: wrap; align-items: center; justify-content: space-between; gap: 0.6rem 1rem; margin-bottom: 0.9rem }
+.toolbar [role="tablist"] { flex: 1 1 auto; margin: 0; border-color: var(--rule) }
+.toolbar [role="tab"] { font-size: 1rem }
+[role="tabpanel"] { padding: 0 }
+
 .reach { display: flex; align-items: center; gap: 0.5rem; color: var(--pencil) }
 .reach select { width: auto }
 
-.tally { margin-block: 0.9rem; color: var(--pencil) }
+.tally { margin-bottom: 0.9rem; color: var(--pencil) }
 .tally strong { color: var(--ink) }
 
 [tabindex="-1"]:focus { outline: none }

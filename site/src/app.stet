@@ -1,11 +1,19 @@
+import widgets/tabs
 import widgets/toasts
 import widgets/tooltips
 import ./card { Card }
 import ./catalog { catalog }
 import ./desk
+import ./notebook_view { NotebookView }
+import ./results { Sketches }
 import ./search { Brief }
 import ./subject_field { SubjectField }
 import ./subjects { subject_for }
+
+table Tab  | label: Str {
+  sketches | "Sketches"
+  notebook | "Notebook"
+}
 
 // How far a chain may go.
 table Reach | links: Size | label: Str {
@@ -19,6 +27,7 @@ view Page(
   edit first: Text = "budget",
   edit second: Text = "flood",
   edit reach: Reach = :loose,
+  edit tab: Tab = :sketches,
 ) at "/" {
   live brief = Brief {
     first: subject_for(@first, catalog.words),
@@ -43,25 +52,42 @@ view Page(
           <SubjectField class="field second" label="Second subject" subject={edit @second}/>
         </div>
       </section>
-      <label class="reach">
-        "Chains"
-        <select value={edit @reach}>
-          for choice in Reach.all {
-            <option value={choice.name}>"{choice.label}: up to {choice.links} links"</option>
+      <div class="toolbar">
+        <tabs.Tabs
+          id="views"
+          aria-label="Views"
+          items={Tab.all}
+          selected={@tab}
+          on.select={@tab = value}
+        >
+          view label(choice) {
+            {choice.label}
+            if choice == :notebook and desk.note_count > 0 {
+              <span class="badge">{desk.note_count}</span>
+            }
           }
-        </select>
-      </label>
-      <p class="tally" role="status">
-        <strong>"{@metaphors.size} of {catalog.scenes.size} scenes"</strong>
-        " touch both. Strike out any link that's too weak, until a few remain."
-      </p>
-      <div class="cards" tabindex="-1">
-        for i, metaphor in @metaphors key metaphor.scene.id {
-          <Card rank={i + 1} brief={@brief} metaphor={metaphor}/>
-        }
+        </tabs.Tabs>
+        if @tab == :sketches { <ReachField reach={edit @reach}/> }
       </div>
+      <tabs.Panel id="views">
+        match @tab {
+          :sketches => <Sketches brief={@brief} metaphors={@metaphors}/>
+          :notebook => <NotebookView/>
+        }
+      </tabs.Panel>
     </main>
     <toasts.ToastList/>
     <tooltips.Tooltips/>
   </div>
+}
+
+view ReachField(edit reach: Reach) {
+  <label class="reach">
+    "Chains"
+    <select value={edit @reach}>
+      for choice in Reach.all {
+        <option value={choice.name}>"{choice.label}: up to {choice.links} links"</option>
+      }
+    </select>
+  </label>
 }

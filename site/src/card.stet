@@ -25,14 +25,13 @@ pub view Card(rank: Int, brief: Brief, metaphor: Metaphor) {
   </article>
 }
 
-// The next card moves up under the pointer, so the second half of a double click is ignored.
 pub view SetAside(scene: Scene, reason: Reason) {
   label = if reason == :drawn { "Drawn lately" } else { "Not today" }
 
   <button
     class="ghost small"
     aria-label="{label}: {scene.title}"
-    on.click={if event.click_count <= 1 { desk.set_aside(scene, reason) }}
+    on.click={desk.set_aside(scene, reason)}
   >
     <Icon name={if reason == :drawn { icons.pen_line } else { icons.eye_off }}/>
     {label}

@@ -13,3 +13,8 @@ pub const catalog = read_catalog(words_text, general_text, [
   (Kind.fable, fables_text),
   (Kind.stock, stock_text),
 ])
+
+// A notebook may name a scene that has since left the catalog, which then goes by its id.
+pub fn scene_title(id: Str) -> Text {
+  catalog.scenes.first_where(scene => scene.id == id)?.title else id
+}

@@ -27,8 +27,7 @@ view Chain(brief: Brief, subject: Str, role: Role, ...ol) {
   </ol>
 }
 
-// The line between two stops is the button that strikes it out. Another link usually takes its
-// place at once, so the second half of a double click is ignored.
+// The line between two stops is the button that strikes it out.
 view StrikeButton(brief: Brief, link: Link) {
   <button
     type="button"
@@ -36,7 +35,7 @@ view StrikeButton(brief: Brief, link: Link) {
     aria-label="Strike out {link_name(link)}"
     data-tip="Strike out {link_name(link)}"
     data-tip-side="right"
-    on.click={if event.click_count <= 1 { desk.strike(link, brief) }}
+    on.click={desk.strike(link, brief)}
   >
     <span><Icon name={icons.x}/></span>
   </button>

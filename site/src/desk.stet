@@ -15,6 +15,8 @@ live saved = storage.slot("notebook", Notebook(), area: :unsent)
 
 pub live notebook = @saved.value
 pub var today = local_today()
+pub live resting = @notebook.resting(@today)
+pub live note_count = @notebook.struck.size + @resting.size
 
 fn local_today() -> Date { locale.local_date(Clock.now()) else time.date(Clock.now()) }
 

@@ -55,6 +55,14 @@ pub fn Notebook.is_resting(self, scene: Str, today: Date) -> Bool {
   @rests.get(scene) is some(rest) and rest.days_left(today) > 0
 }
 
+// The scenes that are resting today, with the soonest to come back first.
+pub fn Notebook.resting(self, today: Date) -> List<(Text, Rest)> {
+  all = @rests.map((scene, rest) => (Text(scene), rest))
+  all
+    .filter(((scene, _)) => @is_resting(scene, today))
+    .sorted_by(((_, rest)) => rest.days_left(today))
+}
+
 // Passing over a scene never cuts short the longer rest that it got by being drawn.
 pub fn Notebook.set_aside(edit self, scene: Str, reason: Reason, today: Date) {
   claim every day: Date {

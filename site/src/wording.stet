@@ -1,5 +1,8 @@
 // The phrases that several parts of the page share.
+import locale
+import time { Date }
 import ./casting { Casting }
+import ./notebook { Rest }
 import ./search { Brief }
 import ./web { Link }
 
@@ -19,4 +22,13 @@ pub fn strike_notice(link: Link, lost: Int) -> Text {
   }
 
   "Struck out {link_name(link)}. {effect}."
+}
+
+pub fn rest_status(rest: Rest, today: Date) -> Text {
+  days = rest.days_left(today)
+  back = if days == 1 { "back tomorrow" } else { "back in {days} days" }
+  match rest.reason {
+    :drawn => "Marked as drawn on {locale.date(rest.since, :month_and_day)}, {back}"
+    :passed => "Passed over, {back}"
+  }
 }

@@ -1,0 +1,44 @@
+import test_tabs { css, open_tab, wait }
+import ./app { titles, top_chain }
+import ./desk { link_on }
+
+with test_tabs
+
+const boat = "Bailing out a leaking boat"
+const notebook_tab = css("[role=tab]:last-child")
+
+test "an empty notebook says how to fill it" {
+  tab = open_tab("/?tab=notebook")
+  expect tab.is_visible("None yet. Press the × on any link in a chain.")
+  expect tab.count(css(".notebook li")) == 0 and tab.count(css(".badge")) == 0
+}
+
+test "struck links are listed, newest first, and each can be restored by itself" {
+  tab = open_tab("/")
+  tab.click(link_on(boat, "budget – deficit"))
+  tab.click(link_on(boat, "afloat – the boat"))
+  expect tab.texts(css(".badge")) == ["2"]
+  tab.click(notebook_tab)
+  expect tab.texts(css(".struck del")) == ["afloat – the boat", "budget – deficit"]
+  expect tab.texts(css(".struck small")) == [boat]
+  tab.click("Restore budget – deficit")
+  expect tab.texts(css(".struck del")) == ["afloat – the boat"]
+  tab.click("Sketches")
+  expect top_chain(tab, "first") == ["budget", "deficit", "the leak"]
+}
+
+test "resting scenes count down, and one can be brought back early" {
+  tab = open_tab("/")
+  tab.click("Drawn lately: {boat}")
+  tab.click("Not today: Noah's ark")
+  tab.click(notebook_tab)
+  expect tab.texts(css(".resting li span")) == ["Noah's ark", boat]
+  expect tab.texts(css(".resting small"))[0] == "Passed over, back tomorrow"
+  expect tab.texts(css(".resting small"))[1].ends_with(", back in 30 days")
+  wait(24h)
+  expect tab.texts(css(".resting li span")) == [boat] and tab.texts(css(".badge")) == ["1"]
+  expect tab.texts(css(".resting small"))[0].ends_with(", back in 29 days")
+  tab.click("Bring back {boat}")
+  tab.click("Sketches")
+  expect titles(tab)[0] == boat
+}
