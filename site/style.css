@@ -35,7 +35,7 @@ p { margin: 0 }
   p { font: italic 1.05rem var(--font-heading); color: var(--pencil) }
 }
 
-.brief { display: grid; gap: 0.9rem; padding-block: 1.6rem 1.1rem }
+.brief { display: grid; gap: 0.6rem; padding-block: 1.3rem 0.5rem }
 
 .sentence {
   display: flex;
@@ -61,6 +61,10 @@ p { margin: 0 }
 
   .floating-panel { font: 1rem var(--font-sans) }
 }
+
+.tools { display: flex; flex-wrap: wrap; gap: 0.3rem; margin-left: -0.6rem }
+.linking { display: grid; grid-template-columns: repeat(auto-fit, minmax(min(100%, 20rem), 1fr)); gap: 1rem }
+.linking:empty { display: none }
 
 .toolbar { display: flex; flex-wrap: wrap; align-items: center; justify-content: space-between; gap: 0.6rem 1rem; margin-bottom: 0.9rem }
 .toolbar [role="tablist"] { flex: 1 1 auto; margin: 0; border-color: var(--rule) }

@@ -2,13 +2,12 @@ import widgets/tabs
 import widgets/toasts
 import widgets/tooltips
 import ./card { Card }
-import ./catalog { catalog }
+import ./brief_form { BriefForm }
 import ./desk
 import ./notebook_view { NotebookView }
 import ./results { Sketches }
 import ./search { Brief }
 import ./subject_field { SubjectField }
-import ./subjects { subject_for }
 
 table Tab  | label: Str {
   sketches | "Sketches"
@@ -30,8 +29,8 @@ view Page(
   edit tab: Tab = :sketches,
 ) at "/" {
   live brief = Brief {
-    first: subject_for(@first, catalog.words),
-    second: subject_for(@second, catalog.words),
+    first: desk.vocabulary.subject_for(@first),
+    second: desk.vocabulary.subject_for(@second),
     reach: @reach.links,
   }
 
@@ -44,14 +43,7 @@ view Page(
       <p>"Two subjects, one picture, two hours to go."</p>
     </header>
     <main>
-      <section class="brief" aria-label="Subjects">
-        <div class="sentence">
-          "Draw something about"
-          <SubjectField class="field first" label="First subject" subject={edit @first}/>
-          "and"
-          <SubjectField class="field second" label="Second subject" subject={edit @second}/>
-        </div>
-      </section>
+      <BriefForm brief={@brief} first={edit @first} second={edit @second}/>
       <div class="toolbar">
         <tabs.Tabs
           id="views"

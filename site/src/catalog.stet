@@ -3,12 +3,13 @@ import ./catalog_reader { read_catalog }
 import ./scenes { Kind, Scene }
 
 const words_text: Str = embed "catalog/words.txt"
+const synonyms_text: Str = embed "catalog/synonyms.txt"
 const general_text: Str = embed "catalog/general.txt"
 const fables_text: Str = embed "catalog/fables.txt"
 const stock_text: Str = embed "catalog/stock.txt"
 const sayings_text: Str = embed "catalog/sayings.txt"
 
-pub const catalog = read_catalog(words_text, general_text, [
+pub const catalog = read_catalog(words_text, general_text, synonyms_text, [
   (Kind.saying, sayings_text),
   (Kind.fable, fables_text),
   (Kind.stock, stock_text),

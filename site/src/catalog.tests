@@ -18,7 +18,7 @@ test "every scene has an id of its own, and at least three different parts" {
 test "every word is linked to some other word, and none to itself" {
   expect not catalog.web.links.any(link => link.from == link.to)
   linked = Set.of(catalog.web.links.filter_map(link => link.to.word_text()))
-  expect catalog.words.filter(word => not linked.has(word)) == []
+  expect catalog.vocabulary.words.filter(word => not linked.has(word)) == []
 }
 
 test "every part has a drawing that can take a wash, and a point on the sheet for its label" {
@@ -27,5 +27,13 @@ test "every part has a drawing that can take a wash, and a point on the sheet fo
       expect drawings.shapes_of(scene, part).any(shape => shape.paint == :wash)
       expect 0 < part.x < 320 and 0 < part.y < 200
     }
+  }
+}
+
+test "every word can be typed, and every synonym leads to its word" {
+  vocabulary = catalog.vocabulary
+  for word in vocabulary.words { expect vocabulary.subject_for(word) == word }
+  for name, word in vocabulary.synonyms {
+    expect vocabulary.subject_for(name) == word and vocabulary.words.has(word)
   }
 }

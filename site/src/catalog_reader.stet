@@ -1,14 +1,15 @@
 // Reads the text files in catalog/. This runs when the page is built, so a mistake in one of those
 // files panics, and stops the build.
 import ./scenes { Kind, Part, Scene }
+import ./subjects { Vocabulary }
 import ./web { Link, Stop, Web }
 
-// `words` is in alphabetical order.
-pub data Catalog { scenes: List<Scene> = [], words: List<Text> = [], web: Web }
+pub data Catalog { scenes: List<Scene>, vocabulary: Vocabulary, web: Web }
 
 // A line of `words` or `general` is a word and those that it's linked to, as in "rain: cloud, mud".
-// The words that begin the lines of `general` are the very general ones.
-pub fn read_catalog(words: Str, general: Str, shelves: [(Kind, Str)]) -> Catalog {
+// The words that begin the lines of `general` are the very general ones. A line of `synonyms` is a
+// word and its other names.
+pub fn read_catalog(words: Str, general: Str, synonyms: Str, shelves: [(Kind, Str)]) -> Catalog {
   var scenes = List<Scene>(), links = Set<Link>()
   for line in entries(words) + entries(general) { read_links(line, edit links) }
   for (kind, text) in shelves {
@@ -17,7 +18,8 @@ pub fn read_catalog(words: Str, general: Str, shelves: [(Kind, Str)]) -> Catalog
 
   known = Set.of(links.filter_map(link => link.from.word_text()))
   vague = Set.of(entries(general).map(line => Stop.word(line.cut(':').0)))
-  Catalog { scenes, words: known.keys().sorted(), web: Web { links: links.keys(), general: vague } }
+  vocabulary = Vocabulary { words: known.keys().sorted(), synonyms: read_synonyms(synonyms) }
+  Catalog { scenes, vocabulary, web: Web { links: links.keys(), general: vague } }
 }
 
 fn entries(text: Str) -> List<Str> {
@@ -34,6 +36,16 @@ fn read_links(line: Str, edit links: Set<Link>) {
     links.add(Link.between(word, other))
     links.add(Link.between(other, word))
   }
+}
+
+fn read_synonyms(text: Str) -> Map<Text, Text> {
+  var synonyms = Map<Text, Text>()
+  for line in entries(text) {
+    [word, names] = fields(line, ":") else panic("expected a word and its synonyms: {line}")
+    for name in fields(names, ",") { synonyms[name] = word }
+  }
+
+  synonyms
 }
 
 // A scene's first line is "id | title | gist". Each of the others is "part | x y | word, word",
@@ -55,8 +67,10 @@ fn read_scene(kind: Kind, block: Str, edit links: Set<Link>) -> Scene {
 
 test "words are linked both ways and once, and a part is only led to" {
   boat = "boat | A boat | It floats.\nhull | 10 20 | rain\n"
-  catalog = read_catalog("# Wet\nrain: mud\nmud: rain\n", "thing: mud", [(Kind.fable, boat)])
-  expect catalog.words == ["mud", "rain", "thing"]
+  catalog =
+    read_catalog("# Wet\nrain: mud\nmud: rain\n", "thing: mud", "mud: muck", [(Kind.fable, boat)])
+  expect catalog.vocabulary.words == ["mud", "rain", "thing"]
+  expect catalog.vocabulary.subject_for("muck") == "mud"
   expect catalog.web.general.keys() == [Stop.word("thing")]
   expect catalog.web.links == [
     Link.between("rain", "mud"),

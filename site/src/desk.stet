@@ -7,7 +7,8 @@ import ./catalog { catalog }
 import ./notebook { Notebook, Reason }
 import ./scenes { Scene }
 import ./search { Brief, Metaphor }
-import ./web { Link }
+import ./subjects { Vocabulary }
+import ./web { Link, Web }
 import ./wording { strike_notice }
 
 // The last few strikes have to outlast a browser that crashes, which they might not in `:local`.
@@ -16,7 +17,15 @@ live saved = storage.slot("notebook", Notebook(), area: :unsent)
 pub live notebook = @saved.value
 pub var today = local_today()
 pub live resting = @notebook.resting(@today)
-pub live note_count = @notebook.struck.size + @resting.size
+pub live note_count = @notebook.struck.size + @resting.size + @notebook.own.size
+
+// The catalog's links and words, together with her own.
+live whole_web = Web { ..catalog.web, links: catalog.web.links + @notebook.own_links() }
+
+pub live vocabulary = Vocabulary {
+  ..catalog.vocabulary,
+  words: Set.of(catalog.vocabulary.words + @notebook.own.keys()).keys(),
+}
 
 fn local_today() -> Date { locale.local_date(Clock.now()) else time.date(Clock.now()) }
 
@@ -29,7 +38,7 @@ task follow_the_date {
 }
 
 pub fn metaphors_for(brief: Brief) -> List<Metaphor> {
-  search.find(catalog.web, catalog.scenes, @notebook, brief, @today)
+  search.find(@whole_web, catalog.scenes, @notebook, brief, @today)
 }
 
 pub fn strike(link: Link, brief: Brief) {
@@ -50,7 +59,15 @@ pub fn set_aside(scene: Scene, reason: Reason) {
 
 pub fn bring_back(scene: Str) { @saved.change(it => it.bring_back(scene)) }
 
-type Undo = restore(Link) | bring_back(Text)
+pub fn associate(subject: Str, words: [Text]) { @saved.change(it => it.associate(subject, words)) }
+
+pub fn forget(subject: Str) {
+  words = copy (@notebook.own.get(subject) else return)
+  associate(subject, [])
+  offer_undo("Removed your links from {subject}.", :associate(subject, words))
+}
+
+type Undo = restore(Link) | bring_back(Text) | associate(subject: Text, words: List<Text>)
 
 // Only the latest change has a toast, so that a run of them doesn't bury the results.
 action offer_undo(notice: Text, undo: Undo) {
@@ -60,5 +77,6 @@ action offer_undo(notice: Text, undo: Undo) {
   match undo {
     :restore(link) => restore(link)
     :bring_back(scene) => bring_back(scene)
+    :associate(subject, words) => associate(subject, words)
   }
 }

@@ -1,5 +1,5 @@
-// What the cartoonist has decided: the links that she has struck out, and the scenes that she has
-// set aside. Only the functions here can change a Notebook, and only `restore` lifts a strike.
+// What the cartoonist has decided: the links that she has struck out or added, and the scenes that
+// she has set aside. Only the functions here can change it, and only `restore` lifts a strike.
 import json { Json }
 import time { Date }
 import ./web { Link }
@@ -16,6 +16,8 @@ pub type Notebook {
   pub readonly struck: List<Link> = [],
   // The keys are scenes' ids.
   pub readonly rests: Map<Text, Rest> = Map(),
+  // The words that she has linked each subject to.
+  pub readonly own: Map<Text, List<Text>> = Map(),
 }
 
 pub Notebook is Json
@@ -86,4 +88,22 @@ pub fn Notebook.bring_back(edit self, scene: Str) {
   claim identical(self, Notebook { ..old self, rests: @rests })
 
   @rests.swap_remove(scene)
+}
+
+// Replaces her own links from a subject. Adding a link that she has struck out doesn't restore it.
+pub fn Notebook.associate(edit self, subject: Str, words: [Text]) {
+  claim identical(self, Notebook { ..old self, own: @own })
+
+  if words.is_empty() { @own.swap_remove(subject) } else { @own[subject] = words }
+}
+
+pub fn Notebook.own_links(self) -> List<Link> {
+  var links = List<Link>()
+  for subject, words in @own {
+    for word in words {
+      links.extend([Link.between(subject, word), Link.between(word, subject)])
+    }
+  }
+
+  links
 }

@@ -7,6 +7,7 @@ pub view NotebookView() {
   <div class="notebook" tabindex="-1">
     <StruckLinks/>
     <RestingScenes/>
+    <OwnWords/>
   </div>
 }
 
@@ -57,6 +58,30 @@ view RestingScenes() {
     </ul>
     if desk.resting.is_empty() {
       <p class="blank">"None yet. Press “Drawn lately” or “Not today” on a sketch."</p>
+    }
+  </section>
+}
+
+view OwnWords() {
+  <section class="own">
+    <h2>"Your own links"</h2>
+    <p>"These are searched like any other link, and can be struck out too."</p>
+    <ul>
+      for subject, words in desk.notebook.own {
+        <li>
+          <div><span>{subject}</span><small>{words.join(", ")}</small></div>
+          <button
+            class="small"
+            aria-label="Remove your links from {subject}"
+            on.click={desk.forget(subject)}
+          >
+            "Remove"
+          </button>
+        </li>
+      }
+    </ul>
+    if desk.notebook.own.is_empty() {
+      <p class="blank">"None yet. Enter a subject that the web doesn't know."</p>
     }
   </section>
 }

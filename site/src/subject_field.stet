@@ -1,6 +1,6 @@
 import widgets/combobox { Combobox }
-import ./catalog { catalog }
-import ./subjects { subject_for, suggestions }
+import ./desk
+import ./subjects
 
 // A known word counts as soon as it's typed. Any other waits for Enter, or for the focus to leave,
 // so that the results don't vanish in the middle of a word.
@@ -9,13 +9,13 @@ pub view SubjectField(label: Str, edit subject: Text, ...span) {
   live text = @draft else @subject
 
   fn retype(typed: Text) {
-    word = subject_for(typed, catalog.words)
-    if catalog.words.has(word) { @subject = word }
+    word = desk.vocabulary.subject_for(typed)
+    if desk.vocabulary.words.has(word) { @subject = word }
     @draft = typed
   }
 
   fn settle(typed: Text) {
-    @subject = subject_for(typed, catalog.words)
+    @subject = desk.vocabulary.subject_for(typed)
     @draft = none
   }
 
@@ -26,7 +26,7 @@ pub view SubjectField(label: Str, edit subject: Text, ...span) {
       maxlength={subjects.max_length}
       spellcheck="false"
       text={@text}
-      options={suggestions(@text, catalog.words)}
+      options={desk.vocabulary.suggestions(@text)}
       no_options=""
       on.input={retype(value)}
       on.pick={settle(value)}

@@ -6,41 +6,58 @@ pub const max_length = 30
 
 const max_suggestions = 8
 
+// `synonyms` has other names for some of the words, such as "ai" for "artificial intelligence".
+pub data Vocabulary { words: List<Text>, synonyms: Map<Text, Text> }
+
+// The word that was meant, allowing for a synonym or a plural. If there's none, this is just the
+// tidied text.
+pub fn Vocabulary.subject_for(self, typed: Str) -> Text {
+  text = tidy(typed)
+  for form in forms(text) {
+    if @words.has(form) { return form }
+    if @synonyms.get(form) is some(word) { return word }
+  }
+
+  text
+}
+
+// The word that was meant, then those that begin with what was typed, then those that contain it.
+pub fn Vocabulary.suggestions(self, typed: Str) -> List<Text> {
+  (text, meant) = (tidy(typed), @subject_for(typed))
+  if text.is_empty() { return [] }
+  matches = @words.filter(word => word == meant or word.contains(text))
+  matches
+    .sorted_by(word => (word != meant, not word.starts_with(text)))
+    .first_items(max_suggestions)
+    .list()
+}
+
+// The known words that are nearest to an unknown subject, such as "tax" for "sugar tax rise".
+pub fn Vocabulary.near(self, subject: Str) -> List<Text> {
+  var found = Set.of(@suggestions(subject))
+  for piece in subject.words() {
+    word = @subject_for(piece)
+    if @words.has(word) { found.add(word) }
+  }
+
+  found.keys()
+}
+
 // Lower case and without accents, with single spaces and no article in front.
 fn tidy(typed: Str) -> Text {
   folded = text_search.fold(typed)
-  words = unicode.words(folded)
-  rest = if words is ["a" | "an" | "the", _, ..] { words[1..] } else { words[..] }
-  rest.map(word => Text(word)).join(" ").first_chars(max_length).trim()
+  var words = unicode.words(folded).map(word => Text(word))
+  while words.size > 1 and words[0] is "a" | "an" | "the" { words.remove(0) }
+  words.join(" ").first_chars(max_length).trim()
 }
 
-// The known word that was meant, allowing for a plural on either side. If there's none, this is
-// just the tidied text.
-pub fn subject_for(typed: Str, known: [Text]) -> Text {
-  word = tidy(typed)
-  var forms: List<Text> = [word, "{word}s", word.trim_suffix("s"), word.trim_suffix("es")]
-  if word.strip_suffix("ies") is some(stem) { forms.push("{stem}y") }
-  forms.first_where(form => known.has(form)) else word
+// The text itself, and then what its plural or its singular might be.
+fn forms(text: Str) -> List<Text> {
+  var all: List<Text> = [text, "{text}s", text.trim_suffix("s")]
+  if ["xes", "ses", "shes", "ches", "oes"].any(end => text.ends_with(end)) {
+    all.push(text.trim_suffix("es"))
+  }
+
+  if text.strip_suffix("ies") is some(stem) { all.push("{stem}y") }
+  all
 }
-
-// The known words that contain what was typed. Those that begin with it come first.
-pub fn suggestions(typed: Str, known: [Text]) -> List<Text> {
-  start = subject_for(typed, known)
-  if start.is_empty() { return [] }
-  matches = known.filter(word => word.contains(start))
-  matches.sorted_by(word => not word.starts_with(start)).first_items(max_suggestions).list()
-}
-
-const sample: List<Text> = [
-  "budget", "carbon tax", "economy", "new", "news", "prices", "tax", "taxpayer",
-]
-
-expect subject_for("  The  BUDGÉT ", sample) == "budget"
-
-expect ["budgets", "price", "taxes", "economies", "news"].map(it => subject_for(it, sample))
-  == ["budget", "prices", "tax", "economy", "news"]
-
-expect subject_for("A Bus  Lane", sample) == "bus lane"
-expect subject_for("the", sample) == "the" and subject_for(" ", sample) == ""
-expect suggestions("Tax", sample) == ["tax", "taxpayer", "carbon tax"]
-expect suggestions("", sample).is_empty()

@@ -1,0 +1,53 @@
+// The sentence in which she names her two subjects, and the controls that go with it.
+import icons { Icon }
+import ./catalog { catalog }
+import ./own_links { OwnLinks }
+import ./search { Brief }
+import ./subject_field { SubjectField }
+
+// `first` and `second` are as the address has them, and `brief` has the words that they come to.
+pub view BriefForm(brief: Brief, edit first: Text, edit second: Text) {
+  var is_linking = false
+
+  // A subject that isn't in the catalog has no links but hers, so those are always shown.
+  fn shows_links(subject: Str) -> Bool {
+    not subject.is_empty() and (@is_linking or not catalog.vocabulary.words.has(subject))
+  }
+
+  <section class="brief" aria-label="Subjects">
+    <div class="sentence">
+      <span>"Draw something about"</span>
+      <SubjectField class="field first" label="First subject" subject={edit @first}/>
+      <span>"and"</span>
+      <SubjectField class="field second" label="Second subject" subject={edit @second}/>
+    </div>
+    <div class="tools">
+      <button
+        class="ghost small"
+        aria-pressed={@is_linking}
+        on.click={@is_linking = not @is_linking}
+      >
+        <Icon name={icons.link}/>
+        "Add your own links"
+      </button>
+    </div>
+    <div class="linking">
+      if shows_links(brief.first) {
+        <OwnLinks
+          key={brief.first}
+          class="first"
+          subject={brief.first}
+          on.replace={@first = value}
+        />
+      }
+      if shows_links(brief.second) and brief.second != brief.first {
+        <OwnLinks
+          key={brief.second}
+          class="second"
+          subject={brief.second}
+          on.replace={@second = value}
+        />
+      }
+    </div>
+  </section>
+}

@@ -1,0 +1,45 @@
+import test_tabs { BrowserTab, css, open_tab }
+import ./app { titles, top_chain }
+
+with test_tabs
+
+fn link(tab: BrowserTab, subject: Str, word: Str) {
+  tab.type("Words to link to {subject}", word)
+  tab.press("enter")
+}
+
+test "an unknown subject finds scenes once it's linked, and is remembered" {
+  tab = open_tab("/")
+  tab.type("First subject", "Bus lanes")
+  tab.press("enter")
+  expect tab.is_visible("The web doesn't know bus lanes yet. What does it make you think of?")
+  expect titles(tab).is_empty()
+  link(tab, "bus lanes", "deficit")
+  link(tab, "bus lanes", "gridlock")
+  expect top_chain(tab, "first") == ["bus lanes", "deficit", "the leak"]
+
+  tab.visit("/?first=bus+lane")
+  expect top_chain(tab, "first") == ["bus lanes", "deficit", "the leak"]
+  tab.click(css("[role=tab]:last-child"))
+  expect tab.texts(css(".own li small")) == ["deficit, gridlock"]
+  tab.click("Remove your links from bus lanes")
+  expect tab.count(css(".own li")) == 0
+  tab.click("Undo")
+  expect tab.texts(css(".own li small")) == ["deficit, gridlock"]
+}
+
+test "an unknown phrase offers the known words in it" {
+  tab = open_tab("/?second=sugar+tax+rise")
+  expect tab.texts(css(".near button")) == ["sugar", "tax"]
+  tab.click(css(".near button", text: "tax"))
+  expect tab.value("Second subject") == "tax" and top_chain(tab, "second")[0] == "tax"
+}
+
+test "adding a link that she has struck out doesn't bring it back" {
+  tab = open_tab("/")
+  tab.click("Strike out flood – rain")
+  tab.click("Add your own links")
+  link(tab, "flood", "rain")
+  expect tab.texts(css(".chip del")) == ["rain"]
+  expect tab.count(css("[aria-label='Strike out flood – rain']")) == 0
+}

@@ -1,0 +1,27 @@
+const sample = Vocabulary {
+  words: ["budget", "car", "carbon tax", "economy", "new", "news", "prices", "tax", "taxpayer"],
+  synonyms: Map.of_pairs([(Text("levy"), Text("tax"))]),
+}
+
+test "case, accents, spaces and an article make no difference" {
+  expect sample.subject_for("  The  BUDGÉT ") == "budget"
+  expect sample.subject_for("A Bus  Lane") == "bus lane"
+  expect sample.subject_for("the") == "the" and sample.subject_for(" ") == ""
+}
+
+test "a plural, a singular or a synonym finds the known word" {
+  typed = ["budgets", "price", "taxes", "economies", "news", "levies", "cares"]
+  expect typed.map(it => sample.subject_for(it))
+    == ["budget", "prices", "tax", "economy", "news", "tax", "cares"]
+}
+
+test "a subject that's read again from the address is the same subject" (typed: Text) {
+  subject = sample.subject_for(typed)
+  expect sample.subject_for(subject) == subject
+}
+
+test "suggestions begin with the likeliest" {
+  expect sample.suggestions("Tax") == ["tax", "taxpayer", "carbon tax"]
+  expect sample.suggestions("levy") == ["tax"] and sample.suggestions("").is_empty()
+  expect sample.near("new car levy rise") == ["new", "car", "tax"]
+}
