@@ -97,3 +97,16 @@ p { margin: 0 }
 
 .facts { color: var(--pencil); font-size: 0.72rem; font-weight: 600; letter-spacing: 0.06em; text-transform: uppercase }
 .gist { font: italic 1rem var(--font-heading); color: var(--pencil) }
+
+.no-results {
+  display: grid;
+  justify-items: center;
+  gap: 0.7rem;
+  padding: 4rem 1.2rem;
+  border: 2px dashed var(--rule);
+  text-align: center;
+  overflow-wrap: anywhere;
+
+  h2 { font-size: 1.6rem }
+  p { max-width: 34rem; color: var(--pencil) }
+}

@@ -4,6 +4,7 @@ import widgets/tooltips
 import ./card { Card }
 import ./brief_form { BriefForm }
 import ./desk
+import ./no_results { NoResults }
 import ./notebook_view { NotebookView }
 import ./results { Sketches }
 import ./search { Brief }
@@ -63,6 +64,11 @@ view Page(
       </div>
       <tabs.Panel id="views">
         match @tab {
+          :sketches if @metaphors.is_empty() => <NoResults
+            brief={@brief}
+            can_widen={@reach != :wild}
+            on.widen={@reach = if @reach == :close { :loose } else { :wild }}
+          />
           :sketches => <Sketches brief={@brief} metaphors={@metaphors}/>
           :notebook => <NotebookView/>
         }

@@ -1,4 +1,4 @@
-import test_tabs { BrowserTab, css, open_tab }
+import test_tabs { BrowserTab, css, open_tab, wait }
 
 with test_tabs
 
@@ -54,4 +54,35 @@ test "the sketch colors each subject's part, and points its label there" {
   // The sea's point is to the right of the leak's, so its label is on the right.
   expect tab.attribute(css("{card} .label.first path"), "d") == "M238 -20Q238 79 288 178"
   expect tab.attribute(css("{card} .label.second path"), "d") == "M82 -20Q82 40 100 100"
+}
+
+test "a missing or repeated subject is explained" {
+  tab = open_tab("/")
+  tab.type("Second subject", "budgets")
+  expect titles(tab).is_empty() and tab.is_visible("That's the same subject twice")
+  tab.type("Second subject", "")
+  tab.press("tab")
+  expect titles(tab).is_empty() and tab.is_visible("It takes two subjects")
+  tab.type("Second subject", "zeppelin")
+  tab.press("enter")
+  expect tab.is_visible("Nothing leads from “zeppelin” yet")
+}
+
+test "when nothing is within reach, longer chains can be tried" {
+  tab = open_tab("/?first=doping&second=sewage&reach=close")
+  expect tab.is_visible("No scene touches both")
+  tab.click("Try longer chains")
+  expect tab.value("Chains") == "loose" and not titles(tab).is_empty()
+}
+
+test "a surprise is two different subjects that have scenes in common" {
+  tab = open_tab("/")
+  for _ in 0..5 {
+    before = tab.address()
+    tab.click("Surprise me")
+    wait(1s)
+    expect tab.address() != before and titles(tab).size >= 3
+    expect top_chain(tab, "first")[0] == tab.value("First subject")
+    expect tab.value("First subject") != tab.value("Second subject")
+  }
 }

@@ -1,9 +1,14 @@
 // The sentence in which she names her two subjects, and the controls that go with it.
 import icons { Icon }
-import ./catalog { catalog }
+import ./catalog { catalog, headlines }
+import ./desk
 import ./own_links { OwnLinks }
 import ./search { Brief }
 import ./subject_field { SubjectField }
+
+const tries = 12
+
+fn random_headline() -> Text { headlines[Random.below(headlines.size)] }
 
 // `first` and `second` are as the address has them, and `brief` has the words that they come to.
 pub view BriefForm(brief: Brief, edit first: Text, edit second: Text) {
@@ -14,6 +19,14 @@ pub view BriefForm(brief: Brief, edit first: Text, edit second: Text) {
     not subject.is_empty() and (@is_linking or not catalog.vocabulary.words.has(subject))
   }
 
+  // Not every pair has a scene in common, so this tries a few.
+  fn surprise() {
+    for _ in 0..tries {
+      (@first, @second) = (random_headline(), random_headline())
+      if desk.metaphors_for(Brief { ..brief, first: @first, second: @second }).size >= 3 { return }
+    }
+  }
+
   <section class="brief" aria-label="Subjects">
     <div class="sentence">
       <span>"Draw something about"</span>
@@ -22,6 +35,9 @@ pub view BriefForm(brief: Brief, edit first: Text, edit second: Text) {
       <SubjectField class="field second" label="Second subject" subject={edit @second}/>
     </div>
     <div class="tools">
+      <button class="ghost small" on.click={surprise()}>
+        <Icon name={icons.dices}/>"Surprise me"
+      </button>
       <button
         class="ghost small"
         aria-pressed={@is_linking}

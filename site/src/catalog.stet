@@ -19,3 +19,15 @@ pub const catalog = read_catalog(words_text, general_text, synonyms_text, [
 pub fn scene_title(id: Str) -> Text {
   catalog.scenes.first_where(scene => scene.id == id)?.title else id
 }
+
+// The subjects that "Surprise me" chooses from.
+pub const headlines: List<Text> = [
+  "airline", "artificial intelligence", "austerity", "big tech", "billionaire", "budget",
+  "censorship", "childcare", "christmas", "climate", "coalition", "corruption", "cost of living",
+  "crypto", "drought", "election", "electric car", "fashion", "fishing", "flood", "football",
+  "hacking", "health care", "heatwave", "housing", "inflation", "lobbying", "migration",
+  "misinformation", "monarchy", "nuclear power", "oil", "olympics", "pandemic", "peace talks",
+  "pension", "plastic", "potholes", "privacy", "railway", "recession", "scandal", "school",
+  "sewage", "social media", "space", "stock market", "strike", "student loan", "tax", "tourism",
+  "trade war", "traffic", "war", "wildfire",
+]

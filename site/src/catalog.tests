@@ -37,3 +37,5 @@ test "every word can be typed, and every synonym leads to its word" {
     expect vocabulary.subject_for(name) == word and vocabulary.words.has(word)
   }
 }
+
+expect headlines.all(word => catalog.vocabulary.words.has(word))

@@ -38,6 +38,7 @@ task follow_the_date {
 }
 
 pub fn metaphors_for(brief: Brief) -> List<Metaphor> {
+  if brief.first == brief.second { return [] }
   search.find(@whole_web, catalog.scenes, @notebook, brief, @today)
 }
 

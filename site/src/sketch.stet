@@ -25,21 +25,18 @@ pub view LabeledSketch(scene: Scene, brief: Brief, casting: Casting) {
     role="img"
     aria-label="Sketch with {casting_name(brief, casting)}"
   >
-    <Drawing scene={scene} casting={casting}/>
+    <Drawing scene={scene} first={first.name} second={second.name}/>
     <Label class="first" text={brief.first} x={first_x} part={first}/>
     <Label class="second" text={brief.second} x={second_x} part={second}/>
   </svg>
 }
 
-view Drawing(scene: Scene, casting: Casting? = none) {
+// `first` and `second` name the parts to color.
+view Drawing(scene: Scene, first: Str = "", second: Str = "") {
   <g class="drawing">
     <Shapes shapes={backdrop(scene)}/>
     for part in scene.parts {
-      <g
-        data-part={part.name}
-        class.first={casting is some(cast) and cast.first.part == part}
-        class.second={casting is some(cast) and cast.second.part == part}
-      >
+      <g data-part={part.name} class.first={part.name == first} class.second={part.name == second}>
         <Shapes shapes={shapes_of(scene, part)}/>
       </g>
     }
