@@ -16,7 +16,7 @@
 .first { --deep: #a93c14; --tone: light-dark(var(--deep), #ffa877); --wash: #ffc48f }
 .second { --deep: #145f8f; --tone: light-dark(var(--deep), #83c9f2); --wash: #a9dcf5 }
 
-body { background: var(--desk); color: var(--ink) }
+html, body { background: var(--desk); color: var(--ink) }
 h1, h2, h3 { font-family: var(--font-heading); letter-spacing: 0; margin: 0 }
 p { margin: 0 }
 
@@ -91,6 +91,8 @@ p { margin: 0 }
   background: var(--sheet);
   box-shadow: 0 2px 6px #3a2c1014;
 
+  .picture { cursor: zoom-in }
+  .open { margin-left: auto }
   h3 { font-size: 1.3rem; line-height: 1.2 }
   footer { display: flex; flex-wrap: wrap; gap: 0.2rem; margin-top: auto; padding-top: 0.6rem; border-top: 1px solid var(--rule) }
 }

@@ -2,6 +2,7 @@ import widgets/tabs
 import widgets/toasts
 import widgets/tooltips
 import ./card { Card }
+import ./board { Board }
 import ./brief_form { BriefForm }
 import ./desk
 import ./no_results { NoResults }
@@ -37,6 +38,16 @@ view Page(
 
   live metaphors = desk.metaphors_for(@brief)
 
+  var open_scene: Text? = none
+  live on_board = @metaphors.first_where(it => @open_scene == it.scene.id)
+
+  // A scene that's ruled out while it's open mustn't spring open again when it next turns up.
+  task forget_lost_scene {
+    run while @open_scene is not none and @on_board is none
+
+    @open_scene = none
+  }
+
   <title>"Visual Metaphor Finder"</title>
   <div class="page">
     <header class="masthead">
@@ -69,11 +80,18 @@ view Page(
             can_widen={@reach != :wild}
             on.widen={@reach = if @reach == :close { :loose } else { :wild }}
           />
-          :sketches => <Sketches brief={@brief} metaphors={@metaphors}/>
+          :sketches => <Sketches
+            brief={@brief}
+            metaphors={@metaphors}
+            on.open={@open_scene = value}
+          />
           :notebook => <NotebookView/>
         }
       </tabs.Panel>
     </main>
+    if @on_board is some(metaphor) {
+      <Board brief={@brief} metaphor={metaphor} on.close={@open_scene = none}/>
+    }
     <toasts.ToastList/>
     <tooltips.Tooltips/>
   </div>

@@ -5,15 +5,17 @@ import ./notebook { Reason }
 import ./scenes { Scene }
 import ./search { Brief, Metaphor }
 import ./sketch { LabeledSketch }
+import ./wording { casting_length }
 
-pub view Card(rank: Int, brief: Brief, metaphor: Metaphor) {
+pub view Card(rank: Int, brief: Brief, metaphor: Metaphor, on.open) {
   live scene = metaphor.scene
-  live links = metaphor.best().first.chain.size + metaphor.best().second.chain.size
 
   <article class="metaphor" aria-label={@scene.title} tabindex="-1">
-    <LabeledSketch scene={@scene} brief={brief} casting={metaphor.best()}/>
+    <div class="picture" on.click={on.open()}>
+      <LabeledSketch scene={@scene} brief={brief} casting={metaphor.best()}/>
+    </div>
     <header>
-      <p class="facts">"No. {rank} · {@scene.kind.label} · {@links} links"</p>
+      <p class="facts">"No. {rank} · {@scene.kind.label} · {casting_length(metaphor.best())}"</p>
       <h3>{@scene.title}</h3>
       <p class="gist">{@scene.gist}</p>
     </header>
@@ -21,6 +23,9 @@ pub view Card(rank: Int, brief: Brief, metaphor: Metaphor) {
     <footer>
       <SetAside scene={@scene} reason={:drawn}/>
       <SetAside scene={@scene} reason={:passed}/>
+      <button class="small open" aria-label="Open: {@scene.title}" on.click={on.open()}>
+        if metaphor.castings.size == 1 { "Open" } else { "Open · {metaphor.castings.size} ways" }
+      </button>
     </footer>
   </article>
 }

@@ -1,8 +1,10 @@
 // The phrases that several parts of the page share.
 import locale
 import time { Date }
-import ./casting { Casting }
+import ./casting { Casting, Role }
+import ./catalog { catalog }
 import ./notebook { Rest }
+import ./scenes { Scene }
 import ./search { Brief }
 import ./web { Link }
 
@@ -11,6 +13,25 @@ pub fn link_name(link: Link) -> Text { "{link.from.label()} – {link.to.label()
 pub fn casting_name(brief: Brief, casting: Casting) -> Text {
   (first, second) = (casting.first.part.name, casting.second.part.name)
   "{brief.first} as the {first}, and {brief.second} as the {second}"
+}
+
+// The two things that a casting is ranked by, as in "4 links, 1 very general".
+pub fn casting_length(casting: Casting) -> Text {
+  (links, general) = casting.cost(catalog.web)
+  if general == 0 { "{links} links" } else { "{links} links, {general} very general" }
+}
+
+// A result as plain text, to paste into a message or a sketchbook.
+pub fn notes(brief: Brief, scene: Scene, casting: Casting) -> Text {
+  """
+    {scene.title}: {casting_name(brief, casting)}.
+    {chain_text(brief.first, casting.first)}
+    {chain_text(brief.second, casting.second)}
+    """
+}
+
+fn chain_text(subject: Str, role: Role) -> Text {
+  "{subject} → {role.chain.map(link => link.to.label()).join(" → ")}"
 }
 
 // What a strike did, from the number of scenes that it ruled out.

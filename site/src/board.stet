@@ -1,0 +1,81 @@
+// The drawing board: one scene at full size, with every way to cast the subjects in it.
+import browser
+import icons { Icon }
+import widgets/dialog { Dialog }
+import widgets/toasts
+import ./card { SetAside }
+import ./casting { Casting }
+import ./chain_view { BothChains }
+import ./search { Brief, Metaphor }
+import ./sketch { LabeledSketch }
+import ./wording { casting_name, casting_length, notes }
+
+fn parts_of(casting: Casting) -> (Text, Text) {
+  (casting.first.part.name, casting.second.part.name)
+}
+
+action copy_notes(text: Text) {
+  skip if running
+
+  if await Clipboard.write(text) {
+    toasts.show("The notes are copied.", kind: :success)
+  } else {
+    toasts.show("This browser wouldn't copy the notes.", kind: :error)
+  }
+}
+
+pub view Board(brief: Brief, metaphor: Metaphor, on.close) {
+  // A strike can change a casting's chains or rule it out, so only the choice of parts is kept.
+  var chosen: (Text, Text)? = none
+  live casting = metaphor.castings.first_where(it => @chosen == parts_of(it)) else metaphor.best()
+  live scene = metaphor.scene
+
+  <Dialog class="board" aria-label={@scene.title} on.close={on.close()}>
+    <header>
+      <div>
+        <h2>{@scene.title}</h2>
+        <p class="gist">{@scene.gist}</p>
+      </div>
+      <button class="ghost icon" aria-label="Close" on.click={on.close()}>
+        <Icon name={icons.x}/>
+      </button>
+    </header>
+    <div class="easel">
+      <LabeledSketch scene={@scene} brief={brief} casting={@casting}/>
+      <div class="workings" tabindex="-1">
+        <BothChains brief={brief} casting={@casting}/>
+        <fieldset>
+          <legend class="facts">
+            {metaphor.castings.size.with_noun("way", "ways")} " to cast it"
+          </legend>
+          for way in metaphor.castings key parts_of(way) {
+            <label>
+              <input
+                type="radio"
+                name="casting"
+                aria-label={casting_name(brief, way)}
+                checked={way == @casting}
+                on.change={@chosen = parts_of(way)}
+              />
+              <span class="parts">
+                <b class="first">{way.first.part.name}</b>
+                " and "
+                <b class="second">{way.second.part.name}</b>
+              </span>
+              <small>{casting_length(way)}</small>
+            </label>
+          }
+        </fieldset>
+      </div>
+    </div>
+    <footer>
+      <SetAside scene={@scene} reason={:drawn}/>
+      <button class="end" on.click={copy_notes(notes(brief, @scene, @casting))}>
+        <Icon name={icons.clipboard}/>"Copy notes"
+      </button>
+      <button class="primary" on.click={Window.print()}>
+        <Icon name={icons.printer}/>"Print the rough"
+      </button>
+    </footer>
+  </Dialog>
+}

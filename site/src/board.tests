@@ -1,0 +1,46 @@
+import test_tabs { BrowserTab, css, open_tab }
+import ./app { titles }
+
+with test_tabs
+
+const boat = "Bailing out a leaking boat"
+const dike = "The boy with his finger in the dike"
+
+fn stops(tab: BrowserTab) -> List<Text> { tab.texts(css(".board .stop")) }
+
+fn strike(tab: BrowserTab, link: Str) { tab.click(css(".board [aria-label='Strike out {link}']")) }
+
+test "another casting changes the chains, the sketch and the notes" {
+  tab = open_tab("/")
+  tab.click("Open: {boat}")
+  expect tab.texts(css(".board legend")) == ["9 ways to cast it"]
+  expect stops(tab) == ["budget", "deficit", "the leak", "flood", "the sea"]
+  tab.click("budget as the boat, and flood as the bailer")
+  expect stops(tab) == ["budget", "afloat", "the boat", "flood", "rescue", "the bailer"]
+  expect tab.attribute(css(".board .drawing .second"), "data-part") == "bailer"
+  tab.click("Copy notes")
+  expect tab.copied() == """
+    Bailing out a leaking boat: budget as the boat, and flood as the bailer.
+    budget → afloat → the boat
+    flood → rescue → the bailer
+    """
+}
+
+test "a chosen casting doesn't outlive the links that supported it" {
+  tab = open_tab("/?reach=close")
+  tab.click("Open: {boat}")
+  tab.click("budget as the boat, and flood as the bailer")
+  strike(tab, "flood – rescue")
+  expect stops(tab) == ["budget", "deficit", "the leak", "flood", "the sea"]
+  expect tab.is_checked("budget as the leak, and flood as the sea")
+}
+
+test "the board closes when its scene is ruled out, and stays closed when that comes back" {
+  tab = open_tab("/?reach=close")
+  tab.click("Open: {dike}")
+  expect tab.count(css(".board")) == 1
+  strike(tab, "ceiling – the dike")
+  expect tab.count(css(".board")) == 0 and not titles(tab).has(dike)
+  tab.click("Undo")
+  expect tab.count(css(".board")) == 0 and titles(tab).has(dike)
+}
