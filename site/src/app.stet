@@ -7,12 +7,13 @@ import ./brief_form { BriefForm }
 import ./desk
 import ./no_results { NoResults }
 import ./notebook_view { NotebookView }
-import ./results { Sketches }
+import ./results { Results }
 import ./search { Brief }
 import ./subject_field { SubjectField }
 
 table Tab  | label: Str {
   sketches | "Sketches"
+  map      | "Map"
   notebook | "Notebook"
 }
 
@@ -71,16 +72,17 @@ view Page(
             }
           }
         </tabs.Tabs>
-        if @tab == :sketches { <ReachField reach={edit @reach}/> }
+        if @tab is :sketches | :map { <ReachField reach={edit @reach}/> }
       </div>
       <tabs.Panel id="views">
         match @tab {
-          :sketches if @metaphors.is_empty() => <NoResults
+          :sketches | :map if @metaphors.is_empty() => <NoResults
             brief={@brief}
             can_widen={@reach != :wild}
             on.widen={@reach = if @reach == :close { :loose } else { :wild }}
           />
-          :sketches => <Sketches
+          :sketches | :map => <Results
+            as_map={@tab == :map}
             brief={@brief}
             metaphors={@metaphors}
             on.open={@open_scene = value}

@@ -3,7 +3,7 @@ import ./casting { Casting, Role }
 import ./catalog { catalog }
 import ./desk
 import ./search { Brief }
-import ./web { Link }
+import ./web { Link, Stop }
 import ./wording { link_name }
 
 // Both subjects' chains, side by side.
@@ -20,15 +20,19 @@ view Chain(brief: Brief, subject: Str, role: Role, ...ol) {
     for link in role.chain key link {
       <li>
         <StrikeButton brief={brief} link={link}/>
-        <span class="stop" class.part={link.to is :part(_, _)}>{link.to.label()}</span>
-        if catalog.web.general.has(link.to) { <small class="general">"very general"</small> }
+        <StopName stop={link.to}/>
       </li>
     }
   </ol>
 }
 
+pub view StopName(stop: Stop) {
+  <span class="stop" class.part={stop is :part(_, _)}>{stop.label()}</span>
+  if catalog.web.general.has(stop) { <small class="general">"very general"</small> }
+}
+
 // The line between two stops is the button that strikes it out.
-view StrikeButton(brief: Brief, link: Link) {
+pub view StrikeButton(brief: Brief, link: Link) {
   <button
     type="button"
     class="plain strike"

@@ -31,6 +31,12 @@ pub view LabeledSketch(scene: Scene, brief: Brief, casting: Casting) {
   </svg>
 }
 
+pub view PlainSketch(scene: Scene, first: Str = "", second: Str = "") {
+  <svg class="sketch" viewBox="0 0 320 200" aria-hidden="true">
+    <Drawing scene={scene} first={first} second={second}/>
+  </svg>
+}
+
 // `first` and `second` name the parts to color.
 view Drawing(scene: Scene, first: Str = "", second: Str = "") {
   <g class="drawing">

@@ -1,0 +1,41 @@
+.scroller { overflow-x: auto; border: 1px solid var(--rule); border-radius: 3px; background: var(--sheet) }
+.map { display: flex; padding: 0.8rem 1rem }
+
+.side { flex-basis: 0; min-width: 0 }
+h2 { height: 2.2rem; overflow: hidden; color: var(--tone); font-size: 1.5rem; white-space: nowrap; text-overflow: ellipsis }
+.second h2 { text-align: right }
+
+.tree { position: relative }
+.lines { display: block; width: 100%; height: 100%; overflow: visible; fill: none; stroke: var(--tone) }
+.lines path { vector-effect: non-scaling-stroke }
+.second .tree { direction: rtl }
+.second .lines { scale: -1 1 }
+
+.node { position: absolute; display: flex; align-items: center; font-size: 0.82rem; line-height: 1.1 }
+.node :global(.strike) { flex: none; width: 1.5rem; margin-inline-start: -0.25rem; background: none }
+.node :global(.stop) { overflow-wrap: normal }
+.node :global(.part) { padding-inline: 0.3rem }
+.name { display: grid; padding-inline: 0.2rem; background: var(--sheet); direction: ltr; text-align: center }
+
+.scenes { flex: 0 0 13.5rem; margin: 2.2rem 0 0; padding: 0; list-style: none }
+.scenes li { margin: 0; padding-block: 3px }
+
+.scenes button {
+  display: flex;
+  align-items: center;
+  justify-content: start;
+  gap: 0.4rem;
+  width: 100%;
+  height: 100%;
+  padding: 0 0.4rem 0 0;
+  overflow: hidden;
+  border: 1.5px solid var(--ink);
+  font: 700 0.8rem / 1.1 var(--font-heading);
+  text-align: start;
+  white-space: normal;
+}
+
+.scenes :global(.sketch) { flex: none; width: 72px; height: 45px; border: 0 }
+
+.lines path, .node > :global(*) > :global(*), .scenes li { transition: opacity 0.15s }
+path.dim, li.dim, .node.dim > :global(*) > :global(*) { opacity: 0.22 }

@@ -1,0 +1,35 @@
+import test_tabs { BrowserTab, css, open_tab }
+
+with test_tabs
+
+fn scenes(tab: BrowserTab) -> List<Text> { tab.texts(css(".scenes li")) }
+
+test "the map shows each link once, and draws a shared one from the word that it leaves" {
+  tab = open_tab("/?tab=map&reach=close")
+  expect scenes(tab).size == 5 and scenes(tab)[3] == "Fighting a fire with a watering can"
+  expect tab.texts(css(".side.second .stop"))
+    == ["the sea", "rising water", "the sea", "danger", "the drop", "the fire", "the banana skin"]
+
+  // The line to the fire leaves "danger" in the middle of the third row, and drops to the fourth.
+  to_fire = css(".side.second .lines path:nth-child(6)")
+  expect tab.attribute(to_fire, "d") == "M92 135H103q6 0 6 10V179q0 10 6 10H225"
+  expect tab.attribute(to_fire, "stroke-width") == "1.5"
+  expect tab.attribute(css(".side.second .lines path:nth-child(4)"), "stroke-width") == "2.5"
+}
+
+test "pointing at a link picks out the scenes that use it, and striking it removes them" {
+  tab = open_tab("/?tab=map&reach=close")
+  tab.hover("Strike out flood – danger")
+  expect tab.texts(css(".scenes li:not(.dim)"))
+    == ["Walking a tightrope", "Fighting a fire with a watering can", "All the eggs in one basket"]
+  tab.click("Strike out flood – danger")
+  expect scenes(tab) == ["Bailing out a leaking boat", "The boy with his finger in the dike"]
+  expect tab.count(css(".dim")) == 0
+  tab.click("Open: Bailing out a leaking boat")
+  expect tab.texts(css(".board h2")) == ["Bailing out a leaking boat"]
+}
+
+test "a crowded map says that it shows only the best" {
+  tab = open_tab("/?tab=map")
+  expect scenes(tab).size == 12 and tab.has_text(css(".tally"), "These are the best 12.")
+}

@@ -1,0 +1,62 @@
+// Lays out one subject's chains as a tree, with a row for each result. A word sits in the row of
+// the first chain that uses it, so every row holds only its own chain's words, and nothing
+// overlaps.
+import ./web { Link }
+
+// The subject is above and outside the grid, at column -1 and row -1.
+pub data Cell { column: Int, row: Int }
+
+// A link as it's drawn. `rows` are those of the chains that share it.
+pub data Branch { key link: Link, from: Cell, to: Cell, rows: List<Int> }
+
+// The parts that the chains end at are lined up in the last column.
+pub data Tree { columns: Int, branches: List<Branch> }
+
+pub fn lay_out(chains: [List<Link>]) -> Tree {
+  columns = chains.map(chain => Int(chain.size)).max() else 1
+  var branches = Map<Link, Branch>()
+  for row, chain in chains {
+    var from = Cell { column: -1, row: -1 }
+    for depth, link in chain {
+      to = Cell { column: if depth == chain.size - 1 { columns - 1 } else { depth }, row }
+      edit branch = branches.get_or_insert(link, Branch { link, from, to, rows: [] })
+      branch.rows.push(row)
+      from = branch.to
+    }
+  }
+
+  Tree { columns, branches: branches.values() }
+}
+
+// Each word with a branch to a later row has a lane of its own to drop down, so that no two lines
+// merge. This gives the place of a cell's lane among its column's, from 0 to 1. Higher words get
+// the farther lanes.
+pub fn Tree.lane(self, cell: Cell) -> F64 {
+  forks = @branches.filter(it => it.from.column == cell.column and it.from.row != it.to.row)
+  rows = Set.of(forks.map(it => it.from.row))
+  F64(rows.count(row => row >= cell.row)) / F64(rows.size + 1)
+}
+
+test "a shared link is drawn once, and later chains branch off from it" {
+  (ab, bc, bd) = (Link.between("a", "b"), Link.between("b", "c"), Link.between("b", "d"))
+  (ae, df) = (Link.between("a", "e"), Link.between("d", "f"))
+  tree = lay_out([[ab, bc], [ae], [ab, bd, df]])
+  expect tree.columns == 3
+  expect tree.branches.map(it => (it.link, it.from.column, it.from.row, it.to.column, it.to.row))
+    == [
+      (ab, -1, -1, 0, 0),
+      (bc, 0, 0, 2, 0),
+      (ae, -1, -1, 2, 1),
+      (bd, 0, 0, 1, 2),
+      (df, 1, 2, 2, 2),
+    ]
+  expect tree.branches.map(it => it.rows) == [[0, 2], [0], [1], [2], [2]]
+}
+
+test "two words that fork in one column have different lanes" {
+  chains = ["b c", "d e", "b f", "d g"].map(
+    it => [Link.between("a", it[..1]), Link.between(it[..1], it[2..])].list()
+  )
+  tree = lay_out(chains)
+  expect [0, 1].map(row => tree.lane(Cell { column: 0, row })) == [2.0 / 3.0, 1.0 / 3.0]
+}
