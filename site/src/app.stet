@@ -4,6 +4,7 @@ import widgets/tooltips
 import ./card { Card }
 import ./board { Board }
 import ./brief_form { BriefForm }
+import ./catalog_view { CatalogView }
 import ./desk
 import ./no_results { NoResults }
 import ./notebook_view { NotebookView }
@@ -14,6 +15,7 @@ import ./subject_field { SubjectField }
 table Tab  | label: Str {
   sketches | "Sketches"
   map      | "Map"
+  catalog  | "Catalog"
   notebook | "Notebook"
 }
 
@@ -87,6 +89,7 @@ view Page(
             metaphors={@metaphors}
             on.open={@open_scene = value}
           />
+          :catalog => <CatalogView/>
           :notebook => <NotebookView/>
         }
       </tabs.Panel>

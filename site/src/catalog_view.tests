@@ -1,0 +1,27 @@
+import test_tabs { css, open_tab }
+import ./app { titles }
+
+with test_tabs
+
+test "the catalog has every scene, and can be searched by title or by word" {
+  tab = open_tab("/?tab=catalog")
+  expect tab.count(css(".entry")) == 48
+  expect tab.texts(css(".shelf h2")) == ["Sayings", "Fables", "Stock scenes"]
+  tab.type("Search the catalog", " Whistleblower")
+  expect titles(tab) == ["Opening a can of worms", "The emperor's new clothes"]
+  tab.type("Search the catalog", "zeppelin")
+  expect titles(tab).is_empty() and tab.is_visible("0 scenes. Try a shorter word.")
+}
+
+test "a scene that's marked as drawn here is left out of searches, and a struck word shows" {
+  tab = open_tab("/")
+  tab.click("Strike out flood – the sea")
+  tab.click("Catalog")
+  tab.type("Search the catalog", "leaking")
+  expect tab.texts(css(".entry li")).last() == "The sea: flood, rising water, debt, sea, problem"
+  expect tab.texts(css(".entry del")) == ["flood"]
+  tab.click("Drawn lately: Bailing out a leaking boat")
+  expect tab.has_text(css(".entry footer"), "back in 30 days")
+  tab.click("Sketches")
+  expect titles(tab).size == 19 and not titles(tab).has("Bailing out a leaking boat")
+}
