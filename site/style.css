@@ -60,6 +60,12 @@ p { margin: 0 }
   }
 
   .floating-panel { font: 1rem var(--font-sans) }
+
+  @media (max-width: 44rem) {
+    > :first-child { flex-basis: 100% }
+    .field { flex-basis: 60%; max-width: none }
+    .field.first { flex-basis: 100% }
+  }
 }
 
 .tools { display: flex; flex-wrap: wrap; gap: 0.3rem; margin-left: -0.6rem }

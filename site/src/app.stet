@@ -58,6 +58,11 @@ view Page(
       <p>"Two subjects, one picture, two hours to go."</p>
     </header>
     <main>
+      if desk.is_unreadable {
+        <p class="alert warning" role="alert">
+          "Your saved notebook couldn't be read, so links that you struck out before may show again."
+        </p>
+      }
       <BriefForm brief={@brief} first={edit @first} second={edit @second}/>
       <div class="toolbar">
         <tabs.Tabs

@@ -86,3 +86,56 @@ test "a surprise is two different subjects that have scenes in common" {
     expect tab.value("First subject") != tab.value("Second subject")
   }
 }
+
+// These answers come from a separate program that tried every walk through the catalog's files.
+test "the results are in order of length, and then of general words" {
+  tab = open_tab("/")
+  expect titles(tab).first_items(7) == [
+    "Bailing out a leaking boat", "The boy with his finger in the dike", "Walking a tightrope",
+    "Fighting a fire with a watering can", "All the eggs in one basket", "A house of cards",
+    "Sweeping it under the rug",
+  ]
+  expect tab.texts(css(".facts")).first_items(6) == [
+    "No. 1 · Saying · 3 links",
+    "No. 2 · Fable · 4 links",
+    "No. 3 · Stock scene · 4 links, 1 very general",
+    "No. 4 · Stock scene · 4 links, 1 very general",
+    "No. 5 · Saying · 4 links, 2 very general",
+    "No. 6 · Saying · 5 links",
+  ]
+  expect tab.texts(css(".metaphor:nth-child(5) .chain li")) == [
+    "budget",
+    "money very general",
+    "the eggs",
+    "flood",
+    "danger very general",
+    "the banana skin",
+  ]
+  expect titles(tab).size == 20 and titles(tab).last() == "Big fish eats little fish"
+}
+
+test "a suggestion can be picked with the keys" {
+  tab = open_tab("/")
+  tab.type("Second subject", "infl")
+  for key in ["down", "down", "enter"] { tab.press(key) }
+  expect tab.value("Second subject") == "influence" and top_chain(tab, "second")[0] == "influence"
+}
+
+test "every view fits a phone, even with the longest of subjects" {
+  tab = open_tab("/")
+  tab.resize(360, 740)
+  for view in ["sketches", "map", "catalog", "notebook"] {
+    tab.visit("/?tab={view}&first=artificial+intelligence&reach=wild")
+    expect not tab.overflows_horizontally(css("html"))
+  }
+
+  tab.visit("/?first={"w".repeat(60)}")
+  expect not tab.overflows_horizontally(css("html"))
+}
+
+test "random use never breaks the page" {
+  set_time_limit(2m)
+  for view in ["sketches", "map", "catalog", "notebook"] {
+    open_tab("/?tab={view}", browser: view).run_random_steps(60)
+  }
+}

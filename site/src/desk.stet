@@ -15,6 +15,7 @@ import ./wording { strike_notice }
 live saved = storage.slot("notebook", Notebook(), area: :unsent)
 
 pub live notebook = @saved.value
+pub live is_unreadable = @saved.is_unreadable
 pub var today = local_today()
 pub live resting = @notebook.resting(@today)
 pub live note_count = @notebook.struck.size + @resting.size + @notebook.own.size

@@ -78,3 +78,25 @@ test "a double click strikes out one link, and not the one that takes its place"
   tab.double_click("Not today: {boat}")
   expect titles(tab)[0] == dike
 }
+
+test "a notebook that can't be read is reported, and the page still works" {
+  tab = open_tab("/")
+  expect tab.count(css(".alert")) == 0
+  tab.store(:unsent, "notebook", "\{broken")
+  tab.reload()
+  expect tab.has_text(css(".alert"), "couldn't be read") and titles(tab)[0] == boat
+}
+
+test "striking out link after link ends with nothing, and none of them ever returns" {
+  tab = open_tab("/?reach=close")
+  var struck = List<Text>()
+  while not titles(tab).is_empty() {
+    [from, to, ..] = top_chain(tab, "first") else panic("a chain has at least two stops")
+    tab.click(link_on(titles(tab)[0], "{from} – {to}"))
+    struck.push("{from} – {to}")
+    wait(1s)
+    expect struck.all(link => tab.count(shown(link)) == 0)
+  }
+
+  expect tab.is_visible("No scene touches both") and struck.size > 3
+}

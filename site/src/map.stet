@@ -21,6 +21,7 @@ pub view MapView(brief: Brief, metaphors: [Metaphor], on.open: Text) {
     @lit = []
   }
 
+  <p class="narrow-only muted">"Scroll sideways for the scenes and the second subject."</p>
   <div class="scroller" tabindex="-1">
     <div
       class="map"

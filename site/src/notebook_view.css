@@ -10,4 +10,4 @@ li { display: flex; align-items: center; justify-content: space-between; gap: 0.
 li div { display: grid; overflow-wrap: anywhere }
 li button { flex: none }
 small { color: var(--pencil) }
-del { color: inherit; background: none; text-decoration: line-through 2px var(--primary-text) }
+del { color: inherit; background: none; text-decoration: line-through 1px var(--primary-text) }

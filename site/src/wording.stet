@@ -49,7 +49,7 @@ pub fn rest_status(rest: Rest, today: Date) -> Text {
   days = rest.days_left(today)
   back = if days == 1 { "back tomorrow" } else { "back in {days} days" }
   match rest.reason {
-    :drawn => "Marked as drawn on {locale.date(rest.since, :month_and_day)}, {back}"
+    :drawn => "Marked drawn {locale.date(rest.since, :month_and_day)}, {back}"
     :passed => "Passed over, {back}"
   }
 }
