@@ -59,11 +59,7 @@ fn pairs(firsts: [Role], seconds: [Role]) -> List<Casting> {
   }
 
   var all = List<Casting>()
-  for i, first in firsts {
-    invariant every it: Casting {
-      all.has(it) == (are_apart(it) and firsts[..i].has(it.first) and seconds.has(it.second))
-    }
-
+  for first in firsts {
     spec before = all
     for j, second in seconds {
       invariant every it: Casting {

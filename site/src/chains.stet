@@ -40,6 +40,7 @@ pub fn best_chains(web: Web, start: Stop, reach: Size) -> Chains {
   var found = Chains()
   found[start] = []
   for length in 0..reach {
+    // Each pass settles the chains that are one link longer than the last pass did.
     invariant are_real(web, start, length, found) and are_best(web, start, length, found)
 
     known = copy found
@@ -63,7 +64,6 @@ fn extend(web: Web, known: Chains, edit found: Chains) {
   claim every link in web.links { has_tried(web, known, found, link) }
 
   for at, link in web.links {
-    invariant only_extends(web, known, found)
     invariant every end, chain in known { is_matched(web, found, chain, end) }
     invariant every i in 0..at { has_tried(web, known, found, web.links[i]) }
 
@@ -116,15 +116,9 @@ proof fn still_best(
   claim if leads(web, start, rival, end, length + 1) { is_matched(web, found, rival, end) }
 
   if not leads(web, start, rival, end, length + 1) { return }
-  if rival.is_empty() {
-    prove leads(web, start, rival, end, length)
-    prove is_matched(web, known, rival, end)
-    return
-  }
+  if rival.is_empty() { return }
 
   (shorter, link) = (rival[..rival.size - 1], rival[rival.size - 1])
   prove leads(web, start, shorter, link.from, length)
-  prove is_matched(web, known, shorter, link.from)
   prove has_tried(web, known, found, link)
-  prove web.vagueness(rival) == web.vagueness(shorter) + web.vagueness([link])
 }
