@@ -1,7 +1,6 @@
 import widgets/tabs
 import widgets/toasts
 import widgets/tooltips
-import ./card { Card }
 import ./board { Board }
 import ./brief_form { BriefForm }
 import ./catalog_view { CatalogView }
@@ -10,7 +9,6 @@ import ./no_results { NoResults }
 import ./notebook_view { NotebookView }
 import ./results { Results }
 import ./search { Brief }
-import ./subject_field { SubjectField }
 
 table Tab  | label: Str {
   sketches | "Sketches"

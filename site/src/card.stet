@@ -11,7 +11,8 @@ pub view Card(rank: Int, brief: Brief, metaphor: Metaphor, on.open) {
   live scene = metaphor.scene
 
   <article class="metaphor" aria-label={@scene.title} tabindex="-1">
-    <div class="picture" on.click={on.open()}>
+    // The keyboard has the Open button below, so the picture needn't be a second stop for it.
+    <div class="picture" role="presentation" on.click={on.open()}>
       <LabeledSketch scene={@scene} brief={brief} casting={metaphor.best()}/>
     </div>
     <header>
