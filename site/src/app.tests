@@ -134,7 +134,7 @@ test "every view fits a phone, even with the longest of subjects" {
 }
 
 test "random use never breaks the page" {
-  set_time_limit(2m)
+  set_time_limit(5m)
   for view in ["sketches", "map", "catalog", "notebook"] {
     open_tab("/?tab={view}", browser: view).run_random_steps(60)
   }

@@ -44,3 +44,13 @@ test "the board closes when its scene is ruled out, and stays closed when that c
   tab.click("Undo")
   expect tab.count(css(".board")) == 0 and titles(tab).has(dike)
 }
+
+test "every casting is listed with its length, and the card counts them" {
+  tab = open_tab("/")
+  expect tab.texts(css(".open")).first_items(5)
+    == ["Open · 9 ways", "Open · 2 ways", "Open · 3 ways", "Open · 6 ways", "Open"]
+  tab.click("Open: Walking a tightrope")
+  expect tab.texts(css(".board .parts")) == ["rope and drop", "walker and drop", "walker and rope"]
+  expect tab.texts(css(".board label small"))
+    == ["4 links, 1 very general", "4 links, 1 very general", "5 links"]
+}

@@ -19,6 +19,7 @@ test "a struck link leaves every card, and a scene with another chain stays" {
   tab.click(link_on(boat, "budget – deficit"))
   expect tab.count(shown("budget – deficit")) == 0
   expect top_chain(tab, "first") == ["budget", "afloat", "the boat"]
+  expect tab.is_visible("Struck out budget – deficit. No scene depended on it alone.")
 }
 
 test "the scenes that needed a link go with it, and Undo brings them back" {
@@ -99,4 +100,14 @@ test "striking out link after link ends with nothing, and none of them ever retu
   }
 
   expect tab.is_visible("No scene touches both") and struck.size > 3
+}
+
+test "setting a scene aside can be undone, and the page says when few are left" {
+  tab = open_tab("/?reach=close")
+  expect tab.has_text(css(".tally"), "until a few remain")
+  tab.click("Drawn lately: {boat}")
+  expect tab.is_visible("“{boat}” is set aside for 30 days.")
+  expect tab.texts(css(".tally")) == ["4 of 48 scenes touch both. Time to draw."]
+  tab.click("Undo")
+  expect titles(tab)[0] == boat
 }

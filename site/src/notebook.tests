@@ -32,3 +32,12 @@ test "neither a pass nor a clock that's put back ends a drawn scene's rest" {
 test "a notebook reads back as it was saved" (notebook: Notebook) {
   expect json.try_decode<Notebook>(json.encode(notebook)) == notebook
 }
+
+test "her own links run both ways, and an empty list removes the word" {
+  var notebook = Notebook()
+  notebook.associate("bus lane", ["road"])
+  expect notebook.own_links()
+    == [Link.between("bus lane", "road"), Link.between("road", "bus lane")]
+  notebook.associate("bus lane", [])
+  expect notebook.own.is_empty()
+}
