@@ -45,7 +45,7 @@ pub spec fn are_in_order(web: Web, results: [Metaphor]) -> Bool {
   }
 }
 
-// The last two are the harms that must never happen, in words that share no helper with the search.
+// The rest are the harms that must never happen, in words that share no helper with the search.
 
 // A result never shows her a pair that she has struck out, whichever way round it is.
 pub proof fn strikes_hold(
@@ -70,6 +70,18 @@ pub proof fn vague_results_sink(web: Web, results: [Metaphor], vague: Size, spec
   require any link in links_of(results[vague]) { web.general.has(link.to) }
   require every link in links_of(results[specific]) { not web.general.has(link.to) }
   claim specific < vague
+}
+
+// Nor does a result sit above one that has fewer links, or as many links and fewer general words.
+pub proof fn order_is_fair(web: Web, results: [Metaphor], above: Size, below: Size) {
+  require are_in_order(web, results) and above < below < results.size
+
+  spec upper = links_of(results[above])
+  spec lower = links_of(results[below])
+  claim upper.size <= lower.size
+  claim if upper.size == lower.size {
+    upper.count(link => web.general.has(link.to)) <= lower.count(link => web.general.has(link.to))
+  }
 }
 
 spec fn links_of(found: Metaphor) -> [Link] {
