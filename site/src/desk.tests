@@ -70,6 +70,26 @@ test "a scene that's passed over comes back the next day, and a drawn one doesn'
   expect titles(open_tab("/"))[0] == dike
 }
 
+test "a scene comes back at her own midnight, and not at Greenwich's" {
+  // The tests' clock starts just after 09:00 UTC, which is 18:00 in Tokyo.
+  tab = open_blank_tab()
+  tab.set_time_zone("Asia/Tokyo")
+  tab.visit("/")
+  tab.click("Not today: {boat}")
+  wait(5h + 55m)
+  expect titles(tab)[0] == dike
+  wait(10m)
+  expect titles(tab)[0] == boat
+}
+
+test "Undo brings back only the scene that was last set aside" {
+  tab = open_tab("/")
+  tab.click("Drawn lately: {boat}")
+  tab.click("Drawn lately: {dike}")
+  tab.click("Undo")
+  expect titles(tab)[0] == dike and not titles(tab).has(boat)
+}
+
 test "a double click strikes out one link, and not the one that takes its place" {
   tab = open_tab("/")
   place = tab.bounding_box(link_on(boat, "budget – deficit"))

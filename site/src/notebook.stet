@@ -48,17 +48,29 @@ pub fn Notebook.restore(edit self, link: Link) {
   @struck.retain(it => not it.matches(link))
 }
 
+spec fn days_between(from: Date, to: Date) -> Int { Int(to.day_number()) - Int(from.day_number()) }
+
 // A rest that's dated in the future, as when the clock has been put back, isn't over yet.
 pub fn Rest.days_left(self, today: Date) -> Int {
   max(0, Int(@since.day_number()) + @reason.days - Int(today.day_number()))
 }
 
 pub fn Notebook.is_resting(self, scene: Str, today: Date) -> Bool {
+  // The lengths are written out, so that a slip in Reason's table can't change this claim too.
+  claim result
+    == (@rests.get(scene) is some(rest)
+      and days_between(rest.since, today) < if rest.reason == :drawn { 30 } else { 1 })
+
   @rests.get(scene) is some(rest) and rest.days_left(today) > 0
 }
 
 // The scenes that are resting today, with the soonest to come back first.
 pub fn Notebook.resting(self, today: Date) -> List<(Text, Rest)> {
+  // No scene is hidden without being listed here, where she can bring it back.
+  claim every scene: Text, rest: Rest {
+    result.has((scene, rest)) == (@rests.get(scene) == rest and @is_resting(scene, today))
+  }
+
   all = @rests.map((scene, rest) => (Text(scene), rest))
   all
     .filter(((scene, _)) => @is_resting(scene, today))
@@ -68,13 +80,22 @@ pub fn Notebook.resting(self, today: Date) -> List<(Text, Rest)> {
 // Passing over a scene never cuts short the longer rest that it got by being drawn.
 pub fn Notebook.set_aside(edit self, scene: Str, reason: Reason, today: Date) {
   claim every day: Date {
-    if 0 <= Int(day.day_number()) - Int(today.day_number()) < reason.days {
-      @is_resting(scene, day)
-    }
+    if 0 <= days_between(today, day) < reason.days { @is_resting(scene, day) }
   }
 
   claim every other: Text, day: Date {
     if (old self).is_resting(other, day) { @is_resting(other, day) }
+  }
+
+  // The rest ends. Once its days are up, only an earlier rest can still be hiding the scene.
+  claim every day: Date {
+    if days_between(today, day) >= reason.days {
+      @is_resting(scene, day) == (old self).is_resting(scene, day)
+    }
+  }
+
+  claim every other: Text {
+    other == scene or @rests.get(other) == (old @rests).get(other)
   }
 
   claim identical(self, Notebook { ..old self, rests: @rests })
@@ -85,6 +106,10 @@ pub fn Notebook.set_aside(edit self, scene: Str, reason: Reason, today: Date) {
 
 pub fn Notebook.bring_back(edit self, scene: Str) {
   claim every day: Date { not @is_resting(scene, day) }
+  claim every other: Text {
+    other == scene or @rests.get(other) == (old @rests).get(other)
+  }
+
   claim identical(self, Notebook { ..old self, rests: @rests })
 
   @rests.swap_remove(scene)

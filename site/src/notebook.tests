@@ -29,6 +29,22 @@ test "neither a pass nor a clock that's put back ends a drawn scene's rest" {
   expect notebook.is_resting("ark", day("2020-01-01"))
 }
 
+test "bringing one scene back leaves the others resting" {
+  var notebook = Notebook()
+  for scene in ["ark", "boat", "dike"] { notebook.set_aside(scene, :drawn, day("2027-01-08")) }
+  notebook.bring_back("ark")
+  notebook.bring_back("a scene that isn't resting")
+  expect notebook.resting(day("2027-01-09")).map(it => it.0).sorted() == ["boat", "dike"]
+}
+
+test "a scene that's drawn again rests from the later day" {
+  var notebook = Notebook()
+  notebook.set_aside("ark", :drawn, day("2027-01-08"))
+  notebook.set_aside("ark", :drawn, day("2027-01-18"))
+  expect notebook.is_resting("ark", day("2027-02-16"))
+  expect not notebook.is_resting("ark", day("2027-02-17"))
+}
+
 test "a notebook reads back as it was saved" (notebook: Notebook) {
   expect json.try_decode<Notebook>(json.encode(notebook)) == notebook
 }
