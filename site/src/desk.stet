@@ -8,7 +8,7 @@ import ./notebook { Notebook, Reason }
 import ./scenes { Scene }
 import ./search { Brief, Metaphor }
 import ./subjects { Vocabulary }
-import ./web { Link, Web }
+import ./web { Link }
 import ./wording { strike_notice }
 
 // The last few strikes have to outlast a browser that crashes, which they might not in `:local`.
@@ -21,7 +21,7 @@ pub live resting = @notebook.resting(@today)
 pub live note_count = @notebook.struck.size + @resting.size + @notebook.own.size
 
 // The catalog's links and words, together with her own.
-live whole_web = Web { ..catalog.web, links: catalog.web.links + @notebook.own_links() }
+live whole_web = @notebook.added_to(catalog.web)
 
 pub live vocabulary = Vocabulary {
   ..catalog.vocabulary,

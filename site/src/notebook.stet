@@ -2,7 +2,7 @@
 // she has set aside. Only the functions here can change it, and only `restore` lifts a strike.
 import json { Json }
 import time { Date }
-import ./web { Link }
+import ./web { Link, Web }
 
 // Why a scene is set aside, and for how many days, counting the day itself.
 pub table Reason | days: Int {
@@ -117,18 +117,55 @@ pub fn Notebook.bring_back(edit self, scene: Str) {
 
 // Replaces her own links from a subject. Adding a link that she has struck out doesn't restore it.
 pub fn Notebook.associate(edit self, subject: Str, words: [Text]) {
+  claim if words.is_empty() { not @own.has(subject) } else { @own.get(subject) == words }
+  claim every other: Text { other == subject or @own.get(other) == (old @own).get(other) }
   claim identical(self, Notebook { ..old self, own: @own })
 
   if words.is_empty() { @own.swap_remove(subject) } else { @own[subject] = words }
 }
 
-pub fn Notebook.own_links(self) -> List<Link> {
+// She has linked these two words, one way round or the other. No link of hers touches a part.
+pub spec fn Notebook.has_linked(self, link: Link) -> Bool {
+  link.from is :word(from)
+    and link.to is :word(to)
+    and ((@own.get(from) is some(words) and words.has(to))
+      or (@own.get(to) is some(others) and others.has(from)))
+}
+
+// The web that's searched, which has her own links as well.
+pub fn Notebook.added_to(self, web: Web) -> Web {
+  claim every link: Link {
+    result.links.has(link) == (web.links.has(link) or @has_linked(link))
+  }
+
+  claim identical(result.general, web.general)
+
+  Web { ..web, links: web.links + @own_links() }
+}
+
+fn Notebook.own_links(self) -> List<Link> {
+  claim every link: Link { result.has(link) == @has_linked(link) }
+
   var links = List<Link>()
   for subject, words in @own {
-    for word in words {
+    invariant every link in links { @has_linked(link) }
+    invariant every done, linked in @own {
+      _rest.has(done) or (every word in linked { has_both(links, done, word) })
+    }
+
+    spec before = links
+    for at, word in words {
+      invariant every link in links { @has_linked(link) }
+      invariant every link in before { links.has(link) }
+      invariant every i in 0..at { has_both(links, subject, words[i]) }
+
       links.extend([Link.between(subject, word), Link.between(word, subject)])
     }
   }
 
   links
+}
+
+spec fn has_both(links: [Link], one: Text, other: Text) -> Bool {
+  links.has(Link.between(one, other)) and links.has(Link.between(other, one))
 }

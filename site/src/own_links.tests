@@ -43,3 +43,16 @@ test "adding a link that she has struck out doesn't bring it back" {
   expect tab.texts(css(".chip del")) == ["rain"]
   expect tab.count(css("[aria-label='Strike out flood – rain']")) == 0
 }
+
+test "her own link leads back to her subject too, and goes when she removes it" {
+  tab = open_tab("/?first=bus+lanes")
+  link(tab, "bus lanes", "deficit")
+  link(tab, "bus lanes", "gridlock")
+  tab.visit("/?first=gridlock")
+  expect tab.count(css("[aria-label='Strike out gridlock – bus lanes']")) > 0
+  tab.click(css("[role=tab]:last-child"))
+  tab.click("Remove your links from bus lanes")
+  tab.click("Sketches")
+  expect tab.count(css("[aria-label='Strike out gridlock – bus lanes']")) == 0
+  expect not titles(tab).is_empty()
+}
