@@ -45,6 +45,17 @@ pub spec fn are_in_order(web: Web, results: [Metaphor]) -> Bool {
   }
 }
 
+// Results that cost the same are in the order of their scenes.
+pub spec fn ties_follow(web: Web, scenes: [Scene], results: [Metaphor]) -> Bool {
+  every j in 0..results.size {
+    every i in 0..j {
+      if results[i].best().cost(web) == results[j].best().cost(web) {
+        appears_before(scenes, results[i].scene, results[j].scene)
+      }
+    }
+  }
+}
+
 // The rest are the harms that must never happen, in words that share no helper with the search.
 
 // A result never shows her a pair that she has struck out, whichever way round it is.

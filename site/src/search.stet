@@ -3,7 +3,7 @@ import time { Date }
 import ./casting { Casting, Role, castings, is_cast, is_role }
 import ./chains { Chains, are_best, best_chains, leads }
 import ./notebook { Notebook }
-import ./promises { are_in_order, fits, is_offered, is_supported }
+import ./promises { are_in_order, fits, is_offered, is_supported, ties_follow }
 import ./scenes { Scene }
 import ./web { Web }
 
@@ -40,6 +40,10 @@ pub fn find(
 
   // Shorter chains come first, and among equally short ones, those with fewer general words.
   claim are_in_order(web, result)
+  claim ties_follow(web, scenes, result)
+
+  // No scene is listed twice, unless the catalog has it twice.
+  claim if scenes.all_distinct(scene => scene.id) { result.all_distinct(found => found.scene.id) }
 
   open = web.without(notebook.struck)
   firsts = best_chains(open, :word(brief.first), brief.reach)
@@ -67,6 +71,8 @@ fn ranked(web: Web, scenes: [Scene], firsts: Chains, seconds: Chains) -> List<Me
   claim are_from(scenes, firsts, seconds, result)
   claim every scene in scenes { is_covered(web, scene, firsts, seconds, result) }
   claim are_in_order(web, result)
+  claim ties_follow(web, scenes, result)
+  claim if scenes.all_distinct(scene => scene.id) { result.all_distinct(found => found.scene.id) }
 
   var found = List<Metaphor>()
   for at, scene in scenes {

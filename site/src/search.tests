@@ -18,11 +18,11 @@ fn cue(word: Str, scene: Str, name: Str) -> Link {
 }
 
 const two_scenes: List<Scene> = [scene_of("ark", "hull rain"), scene_of("boat", "hull sea")]
+const budget_and_flood = Brief { first: "budget", second: "flood", reach: 3 }
 
 // Each result, as in "boat: hull, sea".
 fn summary(web: Web, notebook: Notebook = Notebook()) -> List<Text> {
-  brief = Brief { first: "budget", second: "flood", reach: 3 }
-  find(web, two_scenes, notebook, brief, day("2027-01-08"))
+  find(web, two_scenes, notebook, budget_and_flood, day("2027-01-08"))
     .map(it => "{it.scene.id}: {it.best().first.part.name}, {it.best().second.part.name}")
 }
 
@@ -49,6 +49,15 @@ test "when both subjects are nearest to one part, the one with a second choice g
     cue("budget", "boat", "sea"), cue("flood", "boat", "sea"), cue("debt", "boat", "hull"),
   ])
   expect summary(web) == ["boat: hull, sea"]
+}
+
+test "scenes that tie are listed once each, in the catalog's order" {
+  var web = small_web()
+  web.general = Set()
+  web.links.push(cue("debt", "ark", "hull"))
+  expect summary(web) == ["ark: hull, rain", "boat: hull, sea"]
+  backward = find(web, two_scenes.reversed(), Notebook(), budget_and_flood, day("2027-01-08"))
+  expect backward.map(it => it.scene.id) == ["boat", "ark"]
 }
 
 test "a struck link or a recent drawing takes a scene out" {
@@ -116,7 +125,6 @@ test "the search agrees with trying every walk" (
 
   open = web.links.filter(link => not banned.has(link))
   expected = two_scenes.filter_map(scene => (try slow_cost(open, scene), scene.id)).sorted()
-  brief = Brief { first: "budget", second: "flood", reach: 3 }
-  found = find(web, two_scenes, notebook, brief, day("2027-01-08"))
+  found = find(web, two_scenes, notebook, budget_and_flood, day("2027-01-08"))
   expect found.map(it => (it.best().cost(web), it.scene.id)) == expected
 }
