@@ -39,6 +39,17 @@ pub spec fn is_offered(web: Web, results: [Metaphor], scene: Scene, rival: Casti
   any it in results { it.scene == scene and it.best().cost(web) <= rival.cost(web) }
 }
 
+// One of the castings has the same two parts as `rival`, and neither of its chains is any worse.
+pub spec fn is_listed(web: Web, ways: [Casting], rival: Casting) -> Bool {
+  any way in ways {
+    is_as_good(web, way.first, rival.first) and is_as_good(web, way.second, rival.second)
+  }
+}
+
+pub spec fn is_as_good(web: Web, role: Role, rival: Role) -> Bool {
+  role.part == rival.part and web.cost(role.chain) <= web.cost(rival.chain)
+}
+
 pub spec fn are_in_order(web: Web, results: [Metaphor]) -> Bool {
   every i in 0..results.size {
     every j in i..results.size { results[i].best().cost(web) <= results[j].best().cost(web) }

@@ -1,9 +1,9 @@
 // The search for metaphors. The page's rules are the claims on `find`.
 import time { Date }
-import ./casting { Casting, Role, castings, is_cast, is_role }
+import ./casting { Casting, Role, are_ranked, castings, has_no_repeats, is_cast, is_role }
 import ./chains { Chains, are_best, best_chains, leads }
 import ./notebook { Notebook }
-import ./promises { are_in_order, fits, is_offered, is_supported, ties_follow }
+import ./promises { are_in_order, fits, is_listed, is_offered, is_supported, ties_follow }
 import ./scenes { Scene }
 import ./web { Web }
 
@@ -45,6 +45,16 @@ pub fn find(
   // No scene is listed twice, unless the catalog has it twice.
   claim if scenes.all_distinct(scene => scene.id) { result.all_distinct(found => found.scene.id) }
 
+  // A result has every way to cast its scene, once each and in order.
+  claim every found in result {
+    every rival: Casting {
+      if fits(web, notebook, brief, found.scene, rival) { is_listed(web, found.castings, rival) }
+    }
+  }
+
+  claim every found in result { are_ranked(web, found.scene, found.castings) }
+  claim every found in result { has_no_repeats(found.scene, found.castings) }
+
   open = web.without(notebook.struck)
   firsts = best_chains(open, :word(brief.first), brief.reach)
   seconds = best_chains(open, :word(brief.second), brief.reach)
@@ -64,6 +74,18 @@ pub fn find(
     prove is_offered(web, results, scene, Casting { first, second })
   }
 
+  prove every found in results {
+    every rival: Casting {
+      if fits(web, notebook, brief, found.scene, rival) { is_listed(web, found.castings, rival) }
+    }
+  } by {
+    first =
+      best_role(web, notebook, open, found.scene, brief.first, brief.reach, firsts, rival.first)
+    second =
+      best_role(web, notebook, open, found.scene, brief.second, brief.reach, seconds, rival.second)
+    prove found.castings.has(Casting { first, second })
+  }
+
   results
 }
 
@@ -73,11 +95,13 @@ fn ranked(web: Web, scenes: [Scene], firsts: Chains, seconds: Chains) -> List<Me
   claim are_in_order(web, result)
   claim ties_follow(web, scenes, result)
   claim if scenes.all_distinct(scene => scene.id) { result.all_distinct(found => found.scene.id) }
+  claim every it in result { is_complete(web, firsts, seconds, it) }
 
   var found = List<Metaphor>()
   for at, scene in scenes {
     invariant are_from(scenes, firsts, seconds, found)
     invariant every i in 0..at { is_covered(web, scenes[i], firsts, seconds, found) }
+    invariant every it in found { is_complete(web, firsts, seconds, it) }
 
     ways = castings(web, scene, firsts, seconds)
     if not ways.is_empty() { found.push(Metaphor { scene, castings: ways }) }
@@ -91,6 +115,15 @@ spec fn are_from(scenes: [Scene], firsts: Chains, seconds: Chains, results: [Met
   every it in results {
     scenes.has(it.scene) and (every way in it.castings { is_cast(it.scene, firsts, seconds, way) })
   }
+}
+
+// The result has every casting that can be made of the chains that were found, once and in order.
+spec fn is_complete(web: Web, firsts: Chains, seconds: Chains, found: Metaphor) -> Bool {
+  (every way: Casting {
+    if is_cast(found.scene, firsts, seconds, way) { found.castings.has(way) }
+  })
+    and are_ranked(web, found.scene, found.castings)
+    and has_no_repeats(found.scene, found.castings)
 }
 
 // The chains that were found can't cast the scene any better than the results do.

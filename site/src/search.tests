@@ -85,19 +85,22 @@ fn walks(links: [Link], at: Stop, end: Stop, reach: Int) -> List<(Int, Int)> {
   costs
 }
 
-fn slow_cost(links: [Link], scene: Scene) -> (Int, Int)? {
-  var costs = List<(Int, Int)>()
-  for one in scene.parts {
-    for other in scene.parts {
+// The cost of each way to cast a scene, and the positions of its two parts, with the best first.
+fn slow_castings(links: [Link], scene: Scene) -> List<((Int, Int), Int, Int)> {
+  var ways = List<((Int, Int), Int, Int)>()
+  for i, one in scene.parts {
+    for j, other in scene.parts {
       if one == other { continue }
       first = walks(links, :word("budget"), :part(scene.id, one.name), 3).min() else continue
       second = walks(links, :word("flood"), :part(scene.id, other.name), 3).min() else continue
-      costs.push((first.0 + second.0, first.1 + second.1))
+      ways.push(((first.0 + second.0, first.1 + second.1), i, j))
     }
   }
 
-  costs.min()
+  ways.sorted()
 }
+
+fn slow_cost(links: [Link], scene: Scene) -> (Int, Int)? { slow_castings(links, scene).first()?.0 }
 
 test "the search agrees with trying every walk" (
   pairs: [(Word, Word, Bool); 6],
@@ -127,4 +130,9 @@ test "the search agrees with trying every walk" (
   expected = two_scenes.filter_map(scene => (try slow_cost(open, scene), scene.id)).sorted()
   found = find(web, two_scenes, notebook, budget_and_flood, day("2027-01-08"))
   expect found.map(it => (it.best().cost(web), it.scene.id)) == expected
+  for metaphor in found {
+    parts = metaphor.scene.parts
+    expect metaphor.castings.map(it => (it.cost(web), it.first.part, it.second.part))
+      == slow_castings(open, metaphor.scene).map(((cost, i, j)) => (cost, parts[i], parts[j]))
+  }
 }
