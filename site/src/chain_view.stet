@@ -4,7 +4,7 @@ import ./catalog { catalog }
 import ./desk
 import ./search { Brief }
 import ./web { Link, Stop }
-import ./wording { link_name }
+import ./wording { full_link_name, link_name }
 
 // Both subjects' chains, side by side.
 pub view BothChains(brief: Brief, casting: Casting) {
@@ -37,7 +37,7 @@ pub view StrikeButton(brief: Brief, link: Link) {
     type="button"
     class="plain strike"
     aria-label="Strike out {link_name(link)}"
-    data-tip="Strike out {link_name(link)}"
+    data-tip="Strike out {full_link_name(link)}"
     data-tip-side="right"
     on.click={desk.strike(link, brief)}
   >

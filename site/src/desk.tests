@@ -32,6 +32,22 @@ test "the scenes that needed a link go with it, and Undo brings them back" {
   expect titles(tab) == before and tab.texts(css(".tally strong")) == ["20 of 48 scenes"]
 }
 
+test "a link to a part is struck out of its own scene alone, and the page says so" {
+  (link, deck_chairs) = ("rising water – the sea", "Rearranging the deck chairs")
+  tab = open_tab("/")
+  expect tab.attribute(link_on(dike, link), "data-tip") == "Strike out {link}, in “{dike}” only"
+  tab.click(link_on(dike, link))
+  expect tab.is_visible("Struck out {link}, in “{dike}” only. No scene depended on it alone.")
+  expect tab.count(link_on(dike, link)) == 0 and tab.count(link_on(deck_chairs, link)) == 1
+
+  // The two links have the same words, so their Restore buttons have to name the scenes.
+  tab.click(link_on(deck_chairs, link))
+  tab.visit("/?tab=notebook")
+  tab.click("Restore {link}, in “{dike}” only")
+  tab.click("Sketches")
+  expect tab.count(link_on(dike, link)) == 1 and tab.count(link_on(deck_chairs, link)) == 0
+}
+
 test "a strike holds after a reload, for other subjects and in the other direction" {
   tab = open_tab("/?first=deficit&second=flood&reach=wild")
   expect tab.count(shown("deficit – budget")) > 0

@@ -1,7 +1,7 @@
 // Lists everything that she has ruled out, each with a way to take it back.
 import ./catalog { scene_title }
 import ./desk
-import ./wording { link_name, rest_status }
+import ./wording { full_link_name, link_name, rest_status }
 
 pub view NotebookView() {
   <div class="notebook" tabindex="-1">
@@ -14,7 +14,10 @@ pub view NotebookView() {
 view StruckLinks() {
   <section class="struck">
     <h2>"Struck out"</h2>
-    <p>"These links support no result, for any subjects, unless you restore them."</p>
+    <p>
+      "These links support no result, for any subjects, unless you restore them. "
+      "A link to a part belongs to one scene alone."
+    </p>
     <ul>
       for link in desk.notebook.struck.reversed() key link {
         <li>
@@ -24,7 +27,7 @@ view StruckLinks() {
           </div>
           <button
             class="small"
-            aria-label="Restore {link_name(link)}"
+            aria-label="Restore {full_link_name(link)}"
             on.click={desk.restore(link)}
           >
             "Restore"

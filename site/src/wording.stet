@@ -2,13 +2,19 @@
 import locale
 import time { Date }
 import ./casting { Casting, Role }
-import ./catalog { catalog }
+import ./catalog { catalog, scene_title }
 import ./notebook { Rest }
 import ./scenes { Scene }
 import ./search { Brief }
 import ./web { Link }
 
 pub fn link_name(link: Link) -> Text { "{link.from.label()} – {link.to.label()}" }
+
+// Several scenes may have a part of the same name, such as "the sea", and each has its own links.
+pub fn full_link_name(link: Link) -> Text {
+  :part(scene, _) = link.to else return link_name(link)
+  "{link_name(link)}, in “{scene_title(scene)}” only"
+}
 
 pub fn casting_name(brief: Brief, casting: Casting) -> Text {
   (first, second) = (casting.first.part.name, casting.second.part.name)
@@ -42,7 +48,7 @@ pub fn strike_notice(link: Link, lost: Int) -> Text {
     "{lost.with_noun("scene", "scenes")} went with it"
   }
 
-  "Struck out {link_name(link)}. {effect}."
+  "Struck out {full_link_name(link)}. {effect}."
 }
 
 pub fn rest_status(rest: Rest, today: Date) -> Text {
