@@ -35,6 +35,10 @@ p { margin: 0 }
   p { font: italic 1.05rem var(--font-heading); color: var(--pencil) }
 }
 
+/* A save can fail wherever she has scrolled to, so this warning stays in sight. */
+.unsaved { position: sticky; top: 0.5rem; z-index: 2; margin-top: 0.8rem }
+@media print { .unsaved { display: none } }
+
 .brief { display: grid; gap: 0.6rem; padding-block: 1.3rem 0.5rem }
 
 .sentence {

@@ -61,6 +61,12 @@ view Page(
           "Your saved notebook couldn't be read, so links that you struck out before may show again."
         </p>
       }
+      if desk.is_unsaved {
+        <p class="alert warning unsaved" role="alert">
+          "This browser couldn't save your notebook. Your latest strikes and other changes hold "
+          "in this tab for now, but will be lost if you close or reload it."
+        </p>
+      }
       <BriefForm brief={@brief} first={edit @first} second={edit @second}/>
       <div class="toolbar">
         <tabs.Tabs

@@ -12,10 +12,11 @@ import ./web { Link }
 import ./wording { strike_notice }
 
 // The last few strikes have to outlast a browser that crashes, which they might not in `:local`.
-live saved = storage.slot("notebook", Notebook(), area: :unsent)
+live saved = storage.slot("notebook", Notebook(), area: :unsent, shows_notice: false)
 
 pub live notebook = @saved.value
 pub live is_unreadable = @saved.is_unreadable
+pub live is_unsaved = @saved.has_failed
 pub var today = local_today()
 pub live resting = @notebook.resting(@today)
 pub live note_count = @notebook.struck.size + @resting.size + @notebook.own.size
@@ -75,7 +76,13 @@ type Undo = restore(Link) | bring_back(Text) | associate(subject: Text, words: L
 action offer_undo(notice: Text, undo: Undo) {
   restart if running
 
-  if not await toasts.show_with_button(notice, "Undo") { return }
+  (text, kind) = if @is_unsaved {
+    ("{notice} This couldn't be saved, and may be lost when you leave.", toasts.Kind.warning)
+  } else {
+    (notice, toasts.Kind.info)
+  }
+
+  if not await toasts.show_with_button(text, "Undo", kind: kind) { return }
   match undo {
     :restore(link) => restore(link)
     :bring_back(scene) => bring_back(scene)

@@ -5,6 +5,9 @@ with test_tabs
 
 const boat = "Bailing out a leaking boat"
 const dike = "The boy with his finger in the dike"
+const toast = css("[data-kind]")
+const unsaved = css(".unsaved")
+const not_saved = "This couldn't be saved"
 
 // The button that strikes out a link, on one scene's card.
 pub fn link_on(title: Str, link: Str) -> Text {
@@ -72,6 +75,45 @@ test "a strike holds on the page when the browser has no room to save it" {
   tab.click(link_on(boat, "budget – deficit"))
   tab.click(link_on(boat, "flood – the sea"))
   expect tab.count(shown("budget – deficit")) == 0 and tab.count(shown("flood – the sea")) == 0
+}
+
+test "she's told when a strike couldn't be saved, and the warning outlasts the notice" {
+  tab = open_tab("/")
+  tab.set_storage_full(true)
+  tab.click("Strike out flood – rain")
+  expect tab.has_text(toast, "Struck out flood – rain.") and tab.has_text(toast, not_saved)
+  wait(1m)
+  expect tab.count(toast) == 0 and tab.has_text(unsaved, "couldn't save your notebook")
+
+  // The warning was true.
+  tab.reload()
+  expect tab.count(shown("flood – rain")) == 1 and tab.count(unsaved) == 0
+}
+
+test "once there's room, the next change saves the earlier ones too, and the warning goes" {
+  tab = open_tab("/")
+  tab.set_storage_full(true)
+  tab.click("Strike out flood – rain")
+  tab.click("Drawn lately: {dike}")
+  expect tab.has_text(toast, "is set aside") and tab.has_text(toast, not_saved)
+  tab.set_storage_full(false)
+  tab.click(link_on(boat, "budget – deficit"))
+  expect tab.count(unsaved) == 0 and not tab.has_text(toast, not_saved)
+  tab.reload()
+  expect tab.count(shown("flood – rain")) == 0 and tab.count(shown("budget – deficit")) == 0
+  expect not titles(tab).has(dike)
+}
+
+test "a tab that couldn't save never erases another tab's strike, and goes on warning" {
+  (one, other) = (open_tab("/"), open_tab("/"))
+  one.set_storage_full(true)
+  one.click("Strike out flood – rain")
+  one.set_storage_full(false)
+  other.click(link_on(boat, "budget – deficit"))
+  one.click(link_on(boat, "flood – the sea"))
+  expect one.has_text(toast, not_saved) and one.count(unsaved) == 1
+  one.reload()
+  expect one.count(shown("budget – deficit")) == 0
 }
 
 test "a scene that's passed over comes back the next day, and a drawn one doesn't" {
