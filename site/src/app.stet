@@ -6,9 +6,24 @@ import ./brief_form { BriefForm }
 import ./catalog_view { CatalogView }
 import ./desk
 import ./no_results { NoResults }
+import ./notebook { Notebook }
 import ./notebook_view { NotebookView }
 import ./results { Results }
 import ./search { Brief }
+
+// The notebook is only stored by `desk.save`, whose changes keep every strike, and `desk.restore`.
+// Nor can any code start a fresh notebook, or lift a strike from a copy of hers.
+claim never uses Storage.set except [desk.save, desk.restore]
+claim never uses Notebook.new except [desk.saved]
+claim never uses Notebook.restore except [desk.restore]
+
+// A link is only restored by its Restore button, or by Undo.
+claim never uses desk.restore except [notebook_view.RestoreButton, desk.undo_strike]
+
+// Undo has to be pressed, and takes back just the strike that it was offered for.
+claim before desk.undo_strike(link) {
+  desk.save(:strike(link)) returned _ and toasts.show_with_button(_, "Undo") returned true
+}
 
 table Tab  | label: Str {
   sketches | "Sketches"

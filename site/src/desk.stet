@@ -4,7 +4,7 @@ import storage
 import time { Date }
 import widgets/toasts
 import ./catalog { catalog }
-import ./notebook { Notebook, Reason }
+import ./notebook { Change, Notebook, Reason }
 import ./scenes { Scene }
 import ./search { Brief, Metaphor }
 import ./subjects { Vocabulary }
@@ -44,9 +44,12 @@ pub fn metaphors_for(brief: Brief) -> List<Metaphor> {
   search.find(@whole_web, catalog.scenes, @notebook, brief, @today)
 }
 
+// Every change but `restore` has to come through here, as the claims in app.stet make sure.
+fn save(change: Change) { @saved.change(it => it.apply(change)) }
+
 pub fn strike(link: Link, brief: Brief) {
   before = metaphors_for(brief).size
-  @saved.change(it => it.strike(link))
+  save(:strike(link))
   offer_undo(strike_notice(link, before - metaphors_for(brief).size), :restore(link))
 }
 
@@ -55,14 +58,14 @@ pub fn restore(link: Link) { @saved.change(it => it.restore(link)) }
 pub fn set_aside(scene: Scene, reason: Reason) {
   day = local_today()
   @today = day
-  @saved.change(it => it.set_aside(scene.id, reason, day))
+  save(:set_aside(scene.id, reason, day))
   until = if reason == :drawn { "for {reason.days} days" } else { "until tomorrow" }
   offer_undo("“{scene.title}” is set aside {until}.", :bring_back(scene.id))
 }
 
-pub fn bring_back(scene: Str) { @saved.change(it => it.bring_back(scene)) }
+pub fn bring_back(scene: Str) { save(:bring_back(scene)) }
 
-pub fn associate(subject: Str, words: [Text]) { @saved.change(it => it.associate(subject, words)) }
+pub fn associate(subject: Str, words: [Text]) { save(:associate(subject, words)) }
 
 pub fn forget(subject: Str) {
   words = copy (@notebook.own.get(subject) else return)
@@ -84,8 +87,11 @@ action offer_undo(notice: Text, undo: Undo) {
 
   if not await toasts.show_with_button(text, "Undo", kind: kind) { return }
   match undo {
-    :restore(link) => restore(link)
+    :restore(link) => undo_strike(link)
     :bring_back(scene) => bring_back(scene)
     :associate(subject, words) => associate(subject, words)
   }
 }
+
+// This has a name of its own, so that a claim can tell Undo from the Restore button.
+fn undo_strike(link: Link) { restore(link) }

@@ -22,7 +22,29 @@ pub type Notebook {
 
 pub Notebook is Json
 
+// Everything that the page can do to a notebook, apart from restoring a link.
+pub type Change =
+  | strike(Link)
+  | set_aside(scene: Text, reason: Reason, today: Date)
+  | bring_back(scene: Text)
+  | associate(subject: Text, words: List<Text>)
+
 pub fn Notebook.new() -> Notebook { Notebook {} }
+
+pub fn Notebook.apply(edit self, change: Change) {
+  // No change lifts a strike, and the only one that's added is the one that she asked for.
+  claim every link: Link {
+    @has_struck(link)
+      == ((old self).has_struck(link) or (change is :strike(asked) and asked.matches(link)))
+  }
+
+  match change {
+    :strike(link) => @strike(link)
+    :set_aside(scene, reason, today) => @set_aside(scene, reason, today)
+    :bring_back(scene) => @bring_back(scene)
+    :associate(subject, words) => @associate(subject, words)
+  }
+}
 
 pub fn Notebook.has_struck(self, link: Link) -> Bool { @struck.any(it => it.matches(link)) }
 

@@ -1,6 +1,7 @@
 // Lists everything that she has ruled out, each with a way to take it back.
 import ./catalog { scene_title }
 import ./desk
+import ./web { Link }
 import ./wording { full_link_name, link_name, rest_status }
 
 pub view NotebookView() {
@@ -25,13 +26,7 @@ view StruckLinks() {
             <del>{link_name(link)}</del>
             if link.to is :part(scene, _) { <small>{scene_title(scene)}</small> }
           </div>
-          <button
-            class="small"
-            aria-label="Restore {full_link_name(link)}"
-            on.click={desk.restore(link)}
-          >
-            "Restore"
-          </button>
+          <RestoreButton link={link}/>
         </li>
       }
     </ul>
@@ -39,6 +34,13 @@ view StruckLinks() {
       <p class="blank">"None yet. Press the × on any link in a chain."</p>
     }
   </section>
+}
+
+// Only this view may call `desk.restore`, so keep it to the one button.
+view RestoreButton(link: Link) {
+  <button class="small" aria-label="Restore {full_link_name(link)}" on.click={desk.restore(link)}>
+    "Restore"
+  </button>
 }
 
 view RestingScenes() {
