@@ -3,6 +3,7 @@ import widgets/toasts
 import widgets/tooltips
 import ./board { Board }
 import ./brief_form { BriefForm }
+import ./catalog { catalog }
 import ./catalog_view { CatalogView }
 import ./desk
 import ./no_results { NoResults }
@@ -10,6 +11,7 @@ import ./notebook { Notebook }
 import ./notebook_view { NotebookView }
 import ./results { Results }
 import ./search { Brief }
+import ./web { Link }
 
 // The notebook is only stored by `desk.save`, whose changes keep every strike, and `desk.restore`.
 // Nor can any code start a fresh notebook, or lift a strike from a copy of hers.
@@ -23,6 +25,15 @@ claim never uses desk.restore except [notebook_view.RestoreButton, desk.undo_str
 // Undo has to be pressed, and takes back just the strike that it was offered for.
 claim before desk.undo_strike(link) {
   desk.save(:strike(link)) returned _ and toasts.show_with_button(_, "Undo") returned true
+}
+
+// Every search is of all the catalog's scenes, by its links and her own and no others.
+claim before search.find(web, scenes, notebook, _, _) {
+  scenes == catalog.scenes
+    and identical(web.general, catalog.web.general)
+    and (every link: Link {
+      web.links.has(link) == (catalog.web.links.has(link) or notebook.has_linked(link))
+    })
 }
 
 table Tab  | label: Str {

@@ -21,6 +21,14 @@ test "every word is linked to some other word, and none to itself" {
   expect catalog.vocabulary.words.filter(word => not linked.has(word)) == []
 }
 
+test "every link between words runs both ways, and none leads out of a part" {
+  links = Set.of(catalog.web.links)
+  for link in links {
+    expect link.from is :word(_)
+    expect link.to is :part(_, _) or links.has(link.reversed())
+  }
+}
+
 test "every part has a drawing that can take a wash, and a point on the sheet for its label" {
   for scene in catalog.scenes {
     for part in scene.parts {
