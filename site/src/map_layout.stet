@@ -13,11 +13,27 @@ pub data Branch { key link: Link, from: Cell, to: Cell, rows: List<Int> }
 pub data Tree { columns: Int, branches: List<Branch> }
 
 pub fn lay_out(chains: [List<Link>]) -> Tree {
+  // Every link of every chain is drawn, and each branch's rows are just those that use its link.
+  claim every row, chain in chains {
+    every link in chain {
+      any branch in result.branches { branch.link == link and branch.rows.has(row) }
+    }
+  }
+
+  claim every branch in result.branches { is_used(chains, branch) }
+
   columns = chains.map(chain => Int(chain.size)).max() else 1
   var branches = Map<Link, Branch>()
   for row, chain in chains {
+    invariant every link, branch in branches { branch.link == link and is_used(chains, branch) }
+    invariant every done in 0..row { is_drawn(branches, done, chains[done]) }
+
     var from = Cell { column: -1, row: -1 }
     for depth, link in chain {
+      invariant every key, branch in branches { branch.link == key and is_used(chains, branch) }
+      invariant every done in 0..row { is_drawn(branches, done, chains[done]) }
+      invariant is_drawn(branches, row, chain[..depth])
+
       to = Cell { column: if depth == chain.size - 1 { columns - 1 } else { depth }, row }
       edit branch = branches.get_or_insert(link, Branch { link, from, to, rows: [] })
       branch.rows.push(row)
@@ -26,6 +42,15 @@ pub fn lay_out(chains: [List<Link>]) -> Tree {
   }
 
   Tree { columns, branches: branches.values() }
+}
+
+spec fn is_used(chains: [List<Link>], branch: Branch) -> Bool {
+  branch.rows.size > 0
+    and (every row in branch.rows { 0 <= row < chains.size and chains[row].has(branch.link) })
+}
+
+spec fn is_drawn(branches: Map<Link, Branch>, row: Int, links: [Link]) -> Bool {
+  every link in links { branches.get(link) is some(branch) and branch.rows.has(row) }
 }
 
 // Each word with a branch to a later row has a lane of its own to drop down, so that no two lines
