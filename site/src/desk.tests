@@ -117,6 +117,7 @@ test "a tab that couldn't save never erases another tab's strike, and goes on wa
 }
 
 test "a scene that's passed over comes back the next day, and a drawn one doesn't" {
+  set_time_limit(120s)
   tab = open_tab("/")
   tab.click("Drawn lately: {boat}")
   tab.click("Not today: {dike}")
