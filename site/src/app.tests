@@ -44,6 +44,16 @@ test "close chains have at most two links" {
   expect tab.count(too_long) == 0 and titles(tab)[0] == "Bailing out a leaking boat"
 }
 
+test "each reach has chains as long as it says, and none longer" {
+  for (reach, links) in [("close", 2), ("loose", 3), ("wild", 4)] {
+    tab = open_tab("/?reach={reach}")
+
+    // A chain's first item is its subject.
+    expect tab.count(css(".chain li:nth-child({links + 1})")) > 0
+    expect tab.count(css(".chain li:nth-child({links + 2})")) == 0
+  }
+}
+
 test "the sketch colors each subject's part, and points its label there" {
   tab = open_tab("/?first=flood&second=budget")
   card = ".metaphor:first-child"
@@ -73,6 +83,16 @@ test "when nothing is within reach, longer chains can be tried" {
   expect tab.is_visible("No scene touches both")
   tab.click("Try longer chains")
   expect tab.value("Chains") == "loose" and not titles(tab).is_empty()
+}
+
+test "longer chains are offered until they're as long as they go" {
+  tab = open_tab("/?first=doping&second=sewage&reach=close")
+  tab.click("Try longer chains")
+  for title in titles(tab) { tab.click("Not today: {title}") }
+  tab.click("Try longer chains")
+  expect tab.value("Chains") == "wild"
+  for title in titles(tab) { tab.click("Not today: {title}") }
+  expect tab.is_visible("No scene touches both") and not tab.is_visible("Try longer chains")
 }
 
 test "a surprise is two different subjects that have scenes in common" {

@@ -54,3 +54,11 @@ test "every casting is listed with its length, and the card counts them" {
   expect tab.texts(css(".board label small"))
     == ["4 links, 1 very general", "4 links, 1 very general", "5 links"]
 }
+
+test "a scene that's marked as drawn on the board rests for thirty days" {
+  tab = open_tab("/")
+  tab.click("Open: {dike}")
+  tab.click(css(".board [aria-label='Drawn lately: {dike}']"))
+  expect tab.count(css(".board")) == 0 and not titles(tab).has(dike)
+  expect tab.is_visible("“{dike}” is set aside for 30 days.")
+}

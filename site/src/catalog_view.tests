@@ -25,3 +25,15 @@ test "a scene that's marked as drawn here is left out of searches, and a struck 
   tab.click("Sketches")
   expect titles(tab).size == 19 and not titles(tab).has("Bailing out a leaking boat")
 }
+
+test "a scene can be brought back from the catalog, and the others go on resting" {
+  tab = open_tab("/")
+  tab.click("Not today: Noah's ark")
+  expect tab.is_visible("“Noah's ark” is set aside until tomorrow.")
+  tab.click("Not today: Walking a tightrope")
+  tab.click("Catalog")
+  tab.click("Bring back Noah's ark")
+  expect tab.texts(css(".entry.resting h3")) == ["Walking a tightrope"]
+  tab.click("Sketches")
+  expect titles(tab).has("Noah's ark") and not titles(tab).has("Walking a tightrope")
+}

@@ -1,4 +1,5 @@
 import test_tabs { BrowserTab, css, open_tab }
+import ./app { titles }
 
 with test_tabs
 
@@ -32,4 +33,24 @@ test "pointing at a link picks out the scenes that use it, and striking it remov
 test "a crowded map says that it shows only the best" {
   tab = open_tab("/?tab=map")
   expect scenes(tab).size == 12 and tab.has_text(css(".tally"), "These are the best 12.")
+}
+
+test "each row of the map has its own card's chains and parts, and opens its own scene" {
+  (cards, tab) = (open_tab("/"), open_tab("/?tab=map"))
+  expect tab.texts(css(".side.first h2")) == ["budget"]
+  expect tab.texts(css(".side.second h2")) == ["flood"]
+  expect scenes(tab) == titles(cards).first_items(12)
+  for i, title in scenes(tab) {
+    (card, row) = (".metaphor:nth-child({i + 1})", ".scenes li:nth-child({i + 1})")
+    tab.hover("Open: {title}")
+    for side in ["first", "second"] {
+      expect tab.texts(css(".side.{side} .node:not(.dim) .stop"))
+        == cards.texts(css("{card} .chain.{side} .stop:not(.subject)"))
+      expect tab.attribute(css("{row} .drawing .{side}"), "data-part")
+        == cards.attribute(css("{card} .drawing .{side}"), "data-part")
+    }
+  }
+
+  tab.click("Open: Walking a tightrope")
+  expect tab.texts(css(".board h2")) == ["Walking a tightrope"]
 }

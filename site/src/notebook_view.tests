@@ -42,3 +42,22 @@ test "resting scenes count down, and one can be brought back early" {
   tab.click("Sketches")
   expect titles(tab)[0] == boat
 }
+
+// This is the text that earlier visits have left in people's browsers, so it has to go on reading.
+const saved_earlier = `{"struck":[{"from":{"word":"flood"},"to":{"word":"rain"}},`
+  + `{"from":{"word":"flood"},"to":{"part":["leaking-boat","sea"]}}],`
+  + `"rests":{"noahs-ark":{"reason":"drawn","since":"2027-02-20"},`
+  + `"retired-scene":{"reason":"passed","since":"2027-03-01"}},`
+  + `"own":{"bus lane":["road"],"zeppelin":["wind","ship"]}}`
+
+test "a notebook from an earlier visit is listed, and one subject's links can be removed" {
+  tab = open_tab("/")
+  tab.store(:unsent, "notebook", saved_earlier)
+  tab.visit("/?tab=notebook")
+  expect tab.texts(css(".struck del")) == ["flood – the sea", "flood – rain"]
+  expect tab.texts(css(".resting li span")) == ["retired-scene", "Noah's ark"]
+  expect tab.texts(css(".resting small"))[1] == "Marked drawn Feb 20, back in 21 days"
+  expect tab.texts(css(".badge")) == ["6"]
+  tab.click("Remove your links from zeppelin")
+  expect tab.texts(css(".own li span")) == ["bus lane"]
+}
