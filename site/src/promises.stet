@@ -4,7 +4,7 @@ import ./chains { leads }
 import ./notebook { Notebook }
 import ./scenes { Scene }
 import ./search { Brief, Metaphor }
-import ./web { Link, Web }
+import ./web { Link, Stop, Web }
 
 // The role is a part of the scene, and its chain leads there from the subject, within the reach, by
 // links of the web that she hasn't struck out.
@@ -69,6 +69,32 @@ pub spec fn ties_follow(web: Web, scenes: [Scene], results: [Metaphor]) -> Bool 
 
 // The rest are the harms that must never happen, in words that share no helper with the search.
 
+// Each chain starts at its own subject, and ends at the part of this scene that gets its label. The
+// two never end at the same place.
+pub proof fn labels_are_earned(
+  web: Web,
+  notebook: Notebook,
+  brief: Brief,
+  scene: Scene,
+  casting: Casting,
+) {
+  require fits(web, notebook, brief, scene, casting)
+
+  spec first = casting.first
+  spec second = casting.second
+  claim first.chain.first()?.from == Stop.word(brief.first)
+  claim second.chain.first()?.from == Stop.word(brief.second)
+  claim first.chain.last()?.to == Stop.part(scene.id, first.part.name)
+  claim second.chain.last()?.to == Stop.part(scene.id, second.part.name)
+  claim first.chain.last()?.to != second.chain.last()?.to
+}
+
+// A strike never costs her a link between any other two stops.
+pub proof fn strikes_are_narrow(notebook: Notebook, link: Link) {
+  require notebook.has_struck(link)
+  claim notebook.struck.has(link) or notebook.struck.has(Link { from: link.to, to: link.from })
+}
+
 // A result never shows her a pair that she has struck out, whichever way round it is.
 pub proof fn strikes_hold(
   web: Web,
@@ -104,6 +130,12 @@ pub proof fn order_is_fair(web: Web, results: [Metaphor], above: Size, below: Si
   claim if upper.size == lower.size {
     upper.count(link => web.general.has(link.to)) <= lower.count(link => web.general.has(link.to))
   }
+}
+
+// Nothing else counts toward a rank, so castings that are level on those two counts are a tie.
+pub proof fn cost_is_plain(web: Web, casting: Casting) {
+  spec links = casting.first.chain + casting.second.chain
+  claim casting.cost(web) == (links.size, links.count(link => web.general.has(link.to)))
 }
 
 spec fn links_of(found: Metaphor) -> [Link] {
