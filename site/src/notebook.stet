@@ -170,7 +170,6 @@ fn Notebook.own_links(self) -> List<Link> {
 
   var links = List<Link>()
   for subject, words in @own {
-    invariant every link in links { @has_linked(link) }
     invariant every done, linked in @own {
       _rest.has(done) or (every word in linked { has_both(links, done, word) })
     }

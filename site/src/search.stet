@@ -1,7 +1,7 @@
 // The search for metaphors. The page's rules are the claims on `find`.
 import time { Date }
 import ./casting { Casting, Role, are_ranked, castings, has_no_repeats, is_cast, is_role }
-import ./chains { Chains, are_best, best_chains, leads }
+import ./chains { Chains, are_best, are_real, best_chains, leads }
 import ./notebook { Notebook }
 import ./promises { are_in_order, fits, is_listed, is_offered, is_supported, ties_follow }
 import ./scenes { Scene }
@@ -60,6 +60,14 @@ pub fn find(
   seconds = best_chains(open, :word(brief.second), brief.reach)
   fresh = scenes.filter(scene => not notebook.is_resting(scene.id, today))
   results = ranked(web, fresh, firsts, seconds)
+
+  // The proof of the first claim is slow and unsteady without this step.
+  prove every found in results {
+    every way in found.castings { fits(web, notebook, brief, found.scene, way) }
+  } by {
+    real_role(web, notebook, open, found.scene, brief.first, brief.reach, firsts, way.first)
+    real_role(web, notebook, open, found.scene, brief.second, brief.reach, seconds, way.second)
+  }
 
   prove every scene in scenes {
     every rival: Casting {
@@ -137,6 +145,22 @@ spec fn is_covered(
   every rival: Casting {
     if is_cast(scene, firsts, seconds, rival) { is_offered(web, results, scene, rival) }
   }
+}
+
+// A role that the search made of the links that are left is supported.
+proof fn real_role(
+  web: Web,
+  notebook: Notebook,
+  open: Web,
+  scene: Scene,
+  subject: Text,
+  reach: Size,
+  found: Chains,
+  role: Role,
+) {
+  require are_real(open, :word(subject), reach, found) and is_role(scene, found, role)
+  require every link in open.links { web.links.has(link) and not notebook.has_struck(link) }
+  claim is_supported(web, notebook, scene, subject, reach, role)
 }
 
 // For any role that's supported, the search has a chain to the same part that's at least as good.
