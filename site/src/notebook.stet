@@ -38,6 +38,17 @@ pub fn Notebook.apply(edit self, change: Change) {
       == ((old self).has_struck(link) or (change is :strike(asked) and asked.matches(link)))
   }
 
+  // Nor does a change touch the rest of a scene, or the links of a subject, that it doesn't name.
+  claim every scene: Text {
+    (change is :set_aside(named, _, _) | :bring_back(named) and named == scene)
+      or @rests.get(scene) == (old @rests).get(scene)
+  }
+
+  claim every subject: Text {
+    (change is :associate(named, _) and named == subject)
+      or @own.get(subject) == (old @own).get(subject)
+  }
+
   match change {
     :strike(link) => @strike(link)
     :set_aside(scene, reason, today) => @set_aside(scene, reason, today)
