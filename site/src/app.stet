@@ -14,7 +14,7 @@ import ./search { Brief }
 import ./web { Link }
 
 // The notebook is only stored by `desk.save`, whose changes keep every strike, and `desk.restore`.
-// Nor can any code start a fresh notebook, or lift a strike from a copy of hers.
+// Nor can other code call `Notebook()` for a fresh one, or lift a strike from a copy of hers.
 claim never uses Storage.set except [desk.save, desk.restore]
 claim never uses Notebook.new except [desk.saved]
 claim never uses Notebook.restore except [desk.restore]
