@@ -116,6 +116,17 @@ test "a tab that couldn't save never erases another tab's strike, and goes on wa
   expect one.count(shown("budget – deficit")) == 0
 }
 
+test "a tab that once couldn't save takes another tab's strike, and doesn't lose its own" {
+  (one, other) = (open_tab("/"), open_tab("/"))
+  one.set_storage_full(true)
+  one.click("Strike out flood – rain")
+  one.set_storage_full(false)
+  other.click(link_on(boat, "budget – deficit"))
+  expect one.count(shown("budget – deficit")) == 0 and one.count(unsaved) == 0
+  one.reload()
+  expect one.count(shown("budget – deficit")) == 0 and one.count(shown("flood – rain")) == 0
+}
+
 test "a scene that's passed over comes back the next day, and a drawn one doesn't" {
   set_time_limit(120s)
   tab = open_tab("/")
