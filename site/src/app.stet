@@ -13,10 +13,12 @@ import ./results { Results }
 import ./search { Brief }
 import ./web { Link }
 
-// The notebook is only stored by `desk.save`, whose changes keep every strike, and `desk.restore`.
-// Nor can other code call `Notebook()` for a fresh one, or lift a strike from a copy of hers.
-claim never uses Storage.set except [desk.save, desk.restore]
-claim never uses Notebook.new except [desk.saved]
+// The notebook is only stored by `desk.save`, whose changes keep every strike, by `desk.restore`,
+// and by `desk.catch_up`, which merges two tabs' changes. Nor can other code call `Notebook()` for
+// a fresh one, or lift a strike from a copy of hers.
+claim never uses Storage.set except [desk.save, desk.restore, desk.catch_up]
+claim never uses Notebook.new except [desk.saved, desk.catch_up]
+claim never uses Notebook.merged except [desk.catch_up]
 claim never uses Notebook.restore except [desk.restore]
 
 // A link is only restored by its Restore button, or by Undo.

@@ -1,4 +1,5 @@
 // The page's state: her notebook, which is saved in the browser, and today's date.
+import json
 import locale
 import storage
 import time { Date }
@@ -11,8 +12,16 @@ import ./subjects { Vocabulary }
 import ./web { Link }
 import ./wording { strike_notice }
 
+const slot_key = "notebook"
+
 // The last few strikes have to outlast a browser that crashes, which they might not in `:local`.
-live saved = storage.slot("notebook", Notebook(), area: :unsent, shows_notice: false)
+live saved = storage.slot(slot_key, Notebook(), area: :unsent, shows_notice: false)
+
+// Once a save has failed, the slot keeps this tab's changes, and no longer follows other tabs.
+live other_tabs = storage.watch(slot_key, on.outside_change: catch_up())
+
+// What was stored when this tab last looked. Its unsaved changes are whatever differs from this.
+var last_seen: Text? = none
 
 pub live notebook = @saved.value
 pub live is_unreadable = @saved.is_unreadable
@@ -45,7 +54,29 @@ pub fn metaphors_for(brief: Brief) -> List<Metaphor> {
 }
 
 // Every change but `restore` has to come through here, as the claims in app.stet make sure.
-fn save(change: Change) { @saved.change(it => it.apply(change)) }
+fn save(change: Change) {
+  catch_up()
+  @saved.change(it => it.apply(change))
+}
+
+// If another tab has saved while this one couldn't, this puts the two tabs' changes together. A
+// frozen tab isn't told of a save, so it's also called before each change.
+fn catch_up() {
+  text = stored_text()
+  if @saved.has_failed and text != @last_seen {
+    base = notebook_in(@last_seen) else Notebook()
+
+    // If what's stored has been erased or damaged, this tab has the only copy, and keeps it all.
+    @saved.set(@saved.value.merged(base, notebook_in(text) else base))
+  }
+
+  @last_seen = stored_text()
+}
+
+// This doesn't use a second slot, since a tab from before a deploy could then erase new fields.
+fn stored_text() -> Text? { Storage.get(:unsent, slot_key) }
+
+fn notebook_in(text: Text?) -> Notebook? { json.try_decode<Notebook>(try text) }
 
 pub fn strike(link: Link, brief: Brief) {
   before = metaphors_for(brief).size
@@ -53,7 +84,10 @@ pub fn strike(link: Link, brief: Brief) {
   offer_undo(strike_notice(link, before - metaphors_for(brief).size), :restore(link))
 }
 
-pub fn restore(link: Link) { @saved.change(it => it.restore(link)) }
+pub fn restore(link: Link) {
+  catch_up()
+  @saved.change(it => it.restore(link))
+}
 
 pub fn set_aside(scene: Scene, reason: Reason) {
   day = local_today()

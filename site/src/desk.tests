@@ -104,16 +104,28 @@ test "once there's room, the next change saves the earlier ones too, and the war
   expect not titles(tab).has(dike)
 }
 
-test "a tab that couldn't save never erases another tab's strike, and goes on warning" {
+test "a tab that couldn't save never erases another tab's strike, and saves again" {
   (one, other) = (open_tab("/"), open_tab("/"))
   one.set_storage_full(true)
   one.click("Strike out flood – rain")
   one.set_storage_full(false)
   other.click(link_on(boat, "budget – deficit"))
   one.click(link_on(boat, "flood – the sea"))
-  expect one.has_text(toast, not_saved) and one.count(unsaved) == 1
+  expect not one.has_text(toast, not_saved) and one.count(unsaved) == 0
   one.reload()
-  expect one.count(shown("budget – deficit")) == 0
+  expect one.count(shown("budget – deficit")) == 0 and one.count(shown("flood – the sea")) == 0
+}
+
+test "a tab that couldn't save keeps a strike that was saved while it was frozen" {
+  tab = open_tab("/")
+  tab.set_storage_full(true)
+  tab.click("Strike out flood – rain")
+  tab.set_storage_full(false)
+  theirs = `{"struck":[{"from":{"word":"budget"},"to":{"word":"deficit"}}]}`
+  tab.store(:unsent, "notebook", theirs, is_heard: false)
+  tab.click(link_on(boat, "flood – the sea"))
+  tab.visit("/?tab=notebook")
+  expect tab.texts(css(".struck del")) == ["flood – the sea", "flood – rain", "budget – deficit"]
 }
 
 test "a tab that once couldn't save takes another tab's strike, and doesn't lose its own" {
@@ -125,6 +137,18 @@ test "a tab that once couldn't save takes another tab's strike, and doesn't lose
   expect one.count(shown("budget – deficit")) == 0 and one.count(unsaved) == 0
   one.reload()
   expect one.count(shown("budget – deficit")) == 0 and one.count(shown("flood – rain")) == 0
+}
+
+test "a tab that couldn't save keeps all its strikes if what's stored is erased or damaged" {
+  tab = open_tab("/")
+  tab.click("Strike out flood – rain")
+  tab.set_storage_full(true)
+  tab.click(link_on(boat, "flood – the sea"))
+  tab.set_storage_full(false)
+  left: Text? = each(none, "\{broken")
+  tab.store(:unsent, "notebook", left)
+  tab.visit("/?tab=notebook")
+  expect tab.texts(css(".struck del")) == ["flood – the sea", "flood – rain"]
 }
 
 test "a scene that's passed over comes back the next day, and a drawn one doesn't" {

@@ -2,6 +2,7 @@
 // she has set aside. Only the functions here can change it, and only `restore` lifts a strike.
 import json { Json }
 import time { Date }
+import ./merging { are_rests_merged, are_words_merged, is_kept, merged_own, merged_rests }
 import ./web { Link, Web }
 
 // Why a scene is set aside, and for how many days, counting the day itself.
@@ -155,6 +156,25 @@ pub fn Notebook.associate(edit self, subject: Str, words: [Text]) {
   claim identical(self, Notebook { ..old self, own: @own })
 
   if words.is_empty() { @own.swap_remove(subject) } else { @own[subject] = words }
+}
+
+// This notebook and `theirs` both began as `base`, and the result has the changes made to each.
+pub fn Notebook.merged(self, base: Notebook, theirs: Notebook) -> Notebook {
+  claim every link: Link {
+    result.has_struck(link)
+      == is_kept(base.has_struck(link), @has_struck(link), theirs.has_struck(link))
+  }
+
+  claim are_rests_merged(base.rests, @rests, theirs.rests, result.rests)
+  claim are_words_merged(base.own, @own, theirs.own, result.own)
+
+  kept = theirs.struck.filter(link => @has_struck(link) or not base.has_struck(link))
+  added = @struck.filter(link => not base.has_struck(link) and not theirs.has_struck(link))
+  Notebook {
+    struck: kept + added,
+    rests: merged_rests(base.rests, @rests, theirs.rests),
+    own: merged_own(base.own, @own, theirs.own),
+  }
 }
 
 // She has linked these two words, one way round or the other. No link of hers touches a part.

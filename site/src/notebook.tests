@@ -57,3 +57,10 @@ test "her own links run both ways, and an empty list removes the word" {
   notebook.associate("bus lane", [])
   expect notebook.own.is_empty()
 }
+
+test "if two tabs set one scene aside, merging keeps the longer rest" {
+  var passed = Notebook(), drawn = Notebook()
+  passed.set_aside("ark", :passed, day("2027-01-09"))
+  drawn.set_aside("ark", :drawn, day("2027-01-08"))
+  expect passed.merged(Notebook(), drawn) == drawn and drawn.merged(Notebook(), passed) == drawn
+}
