@@ -56,3 +56,25 @@ test "her own link leads back to her subject too, and goes when she removes it" 
   expect tab.count(css("[aria-label='Strike out gridlock – bus lanes']")) == 0
   expect not titles(tab).is_empty()
 }
+
+test "Undo puts back the links that she removed, and keeps one that she has added since" {
+  tab = open_tab("/?first=bus+lanes&tab=notebook")
+  link(tab, "bus lanes", "deficit")
+  tab.click("Remove your links from bus lanes")
+  link(tab, "bus lanes", "gridlock")
+  tab.click("Undo")
+  expect tab.texts(css(".own li small")) == ["gridlock, deficit"]
+}
+
+test "a change to her links keeps one that another tab saved while this one was frozen" {
+  tab = open_tab("/?first=bus+lanes&tab=notebook")
+  link(tab, "bus lanes", "deficit")
+  tab.store(:unsent, "notebook", `{"own":{"bus lanes":["deficit","road"]}}`, is_heard: false)
+  match each("add", "remove one", "remove all") {
+    "add" => link(tab, "bus lanes", "gridlock")
+    "remove one" => tab.click("Remove: deficit")
+    else => tab.click("Remove your links from bus lanes")
+  }
+
+  expect tab.has_text(css(".own"), "road")
+}
