@@ -60,7 +60,7 @@ spec fn hides(rest: Rest?, day: Date) -> Bool { rest is some(it) and it.days_lef
 
 pub type Own = Map<Text, List<Text>>
 
-spec fn has_word(own: Own, subject: Text, word: Text) -> Bool {
+pub spec fn has_word(own: Own, subject: Text, word: Text) -> Bool {
   own.get(subject) is some(words) and words.has(word)
 }
 

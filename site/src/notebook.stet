@@ -2,7 +2,7 @@
 // she has set aside. Only the functions here can change it, and only `restore` lifts a strike.
 import json { Json }
 import time { Date }
-import ./merging { are_rests_merged, are_words_merged, is_kept, merged_own, merged_rests }
+import ./merging { are_rests_merged, are_words_merged, has_word, is_kept, merged_own, merged_rests }
 import ./web { Link, Web }
 
 // Why a scene is set aside, and for how many days, counting the day itself.
@@ -48,6 +48,13 @@ pub fn Notebook.apply(edit self, change: Change) {
   claim every subject: Text {
     (change is :associate(named, _) and named == subject)
       or @own.get(subject) == (old @own).get(subject)
+  }
+
+  // A link of her own is never lost, unless the change names both of its words.
+  claim every subject: Text, word: Text {
+    if has_word(old @own, subject, word) and not has_word(@own, subject, word) {
+      change is :associate(named, words) and named == subject and words.has(word)
+    }
   }
 
   match change {
