@@ -99,11 +99,16 @@ pub fn set_aside(scene: Scene, reason: Reason) {
 
 pub fn bring_back(scene: Str) { save(:bring_back(scene)) }
 
-pub fn associate(subject: Str, words: [Text]) { save(:associate(subject, words)) }
+// Saves just the difference from the links that she was shown, since there may be newer ones.
+pub fn choose_links(subject: Str, words: [Text]) {
+  shown = @notebook.words_for(subject)
+  save(:associate(subject, words.filter(word => not shown.has(word))))
+  save(:dissociate(subject, shown.filter(word => not words.has(word))))
+}
 
 pub fn forget(subject: Str) {
   words = copy (@notebook.own.get(subject) else return)
-  associate(subject, [])
+  save(:dissociate(subject, words))
   offer_undo("Removed your links from {subject}.", :associate(subject, words))
 }
 
@@ -123,7 +128,7 @@ action offer_undo(notice: Text, undo: Undo) {
   match undo {
     :restore(link) => undo_strike(link)
     :bring_back(scene) => bring_back(scene)
-    :associate(subject, words) => associate(subject, words)
+    :associate(subject, words) => save(:associate(subject, words))
   }
 }
 

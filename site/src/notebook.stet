@@ -29,6 +29,7 @@ pub type Change =
   | set_aside(scene: Text, reason: Reason, today: Date)
   | bring_back(scene: Text)
   | associate(subject: Text, words: List<Text>)
+  | dissociate(subject: Text, words: List<Text>)
 
 pub fn Notebook.new() -> Notebook { Notebook {} }
 
@@ -46,14 +47,14 @@ pub fn Notebook.apply(edit self, change: Change) {
   }
 
   claim every subject: Text {
-    (change is :associate(named, _) and named == subject)
+    (change is :associate(named, _) | :dissociate(named, _) and named == subject)
       or @own.get(subject) == (old @own).get(subject)
   }
 
   // A link of her own is never lost, unless the change names both of its words.
   claim every subject: Text, word: Text {
     if has_word(old @own, subject, word) and not has_word(@own, subject, word) {
-      change is :associate(named, words) and named == subject and words.has(word)
+      change is :dissociate(named, words) and named == subject and words.has(word)
     }
   }
 
@@ -62,6 +63,7 @@ pub fn Notebook.apply(edit self, change: Change) {
     :set_aside(scene, reason, today) => @set_aside(scene, reason, today)
     :bring_back(scene) => @bring_back(scene)
     :associate(subject, words) => @associate(subject, words)
+    :dissociate(subject, words) => @dissociate(subject, words)
   }
 }
 
@@ -156,8 +158,34 @@ pub fn Notebook.bring_back(edit self, scene: Str) {
   @rests.swap_remove(scene)
 }
 
-// Replaces her own links from a subject. Adding a link that she has struck out doesn't restore it.
+pub fn Notebook.words_for(self, subject: Str) -> List<Text> { @own.get(subject) else [] }
+
+// Adds to her own links from a subject. Adding a link that she has struck out doesn't restore it.
 pub fn Notebook.associate(edit self, subject: Str, words: [Text]) {
+  claim every word: Text {
+    has_word(@own, subject, word) == (has_word(old @own, subject, word) or words.has(word))
+  }
+
+  claim every other: Text { other == subject or @own.get(other) == (old @own).get(other) }
+  claim identical(self, Notebook { ..old self, own: @own })
+
+  linked = @words_for(subject)
+  @set_words(subject, linked + words.filter(word => not linked.has(word)))
+}
+
+pub fn Notebook.dissociate(edit self, subject: Str, words: [Text]) {
+  claim every word: Text {
+    has_word(@own, subject, word) == (has_word(old @own, subject, word) and not words.has(word))
+  }
+
+  claim every other: Text { other == subject or @own.get(other) == (old @own).get(other) }
+  claim identical(self, Notebook { ..old self, own: @own })
+
+  @set_words(subject, @words_for(subject).filter(word => not words.has(word)))
+}
+
+// This is private, since a whole list that was read earlier may lack links that are newer.
+fn Notebook.set_words(edit self, subject: Str, words: [Text]) {
   claim if words.is_empty() { not @own.has(subject) } else { @own.get(subject) == words }
   claim every other: Text { other == subject or @own.get(other) == (old @own).get(other) }
   claim identical(self, Notebook { ..old self, own: @own })

@@ -49,12 +49,12 @@ test "a notebook reads back as it was saved" (notebook: Notebook) {
   expect json.try_decode<Notebook>(json.encode(notebook)) == notebook
 }
 
-test "her own links run both ways, and an empty list removes the word" {
+test "her own links run both ways, and her word goes with the last of them" {
   var notebook = Notebook()
   notebook.associate("bus lane", ["road"])
   expect notebook.own_links()
     == [Link.between("bus lane", "road"), Link.between("road", "bus lane")]
-  notebook.associate("bus lane", [])
+  notebook.dissociate("bus lane", ["road"])
   expect notebook.own.is_empty()
 }
 

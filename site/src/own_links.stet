@@ -6,7 +6,7 @@ import ./web { Link }
 
 pub view OwnLinks(subject: Text, on.replace: Text, ...section) {
   var typed = ""
-  live linked = desk.notebook.own.get(subject) else []
+  live linked = desk.notebook.words_for(subject)
   live offered = catalog.vocabulary.suggestions(@typed).filter(word => word != subject)
   live is_unknown = not desk.vocabulary.words.has(subject)
   live near = catalog.vocabulary.near(subject)
@@ -26,7 +26,7 @@ pub view OwnLinks(subject: Text, on.replace: Text, ...section) {
       chosen={options(@linked)}
       options={options(@offered)}
       on.search={@typed = value}
-      on.change={desk.associate(subject, value.map(option => option.value))}
+      on.change={desk.choose_links(subject, value.map(option => option.value))}
     >
       view chip(option) {
         if desk.notebook.has_struck(Link.between(subject, option.value)) {
