@@ -62,3 +62,12 @@ test "a scene that's marked as drawn on the board rests for thirty days" {
   expect tab.count(css(".board")) == 0 and not titles(tab).has(dike)
   expect tab.is_visible("“{dike}” is set aside for 30 days.")
 }
+
+// The window stands for the part of a Letter sheet that's inside its margins.
+test "the rough is printed on one sheet, with no blank ones after it" {
+  tab = open_tab("/")
+  tab.click("Open: {boat}")
+  tab.resize(739, 979)
+  tab.set_printing(true)
+  expect tab.bounding_box(css("html")).height <= 979.0
+}
