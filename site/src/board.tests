@@ -71,3 +71,28 @@ test "the rough is printed on one sheet, with no blank ones after it" {
   tab.set_printing(true)
   expect tab.bounding_box(css("html")).height <= 979.0
 }
+
+test "any rough fits one sheet either way up, and the page is printed again once it's closed" {
+  set_time_limit(120s)
+
+  // These are Letter and A4, upright and sideways. Doping's chains here have four links.
+  sheets = [(739, 979), (979, 739), (717, 1046), (1046, 717)]
+  tab = open_tab("/?first=doping&second=budget&reach=wild&tab={each("sketches", "map")}")
+  for scene in [boat, "The tip of the iceberg"] {
+    tab.click("Open: {scene}")
+    tab.set_printing(true)
+    for (width, height) in sheets {
+      tab.resize(width, height)
+      expect tab.is_visible(css(".board .sketch")) and tab.count(css(".board .chain")) == 2
+      top = tab.bounding_box(css("html")).y
+      for box in tab.bounding_boxes(css("html, .board, .board .sketch, .board .chain")) {
+        expect box.x >= 0.0 and box.x + box.width <= F64(width)
+        expect box.y >= top and box.y + box.height - top <= F64(height)
+      }
+    }
+
+    tab.press("escape")
+    expect tab.is_visible(css(".tally"))
+    tab.set_printing(false)
+  }
+}
