@@ -22,6 +22,9 @@ p { margin: 0 }
 
 .page { max-width: 78rem; margin-inline: auto; padding: 1rem clamp(0.9rem, 3vw, 2rem) 4rem }
 
+/* An open dialog is printed in place of the page, which would still take up blank sheets. */
+@media print { .page:has(> dialog[open]) > :is(header, main) { display: none } }
+
 .masthead {
   display: flex;
   flex-wrap: wrap;

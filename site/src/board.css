@@ -16,7 +16,7 @@ label { display: flex; align-items: center; gap: 0.5rem; padding: 0.25rem 0.3rem
 b { color: var(--tone) }
 small { flex: none; color: var(--pencil) }
 
-@media (max-width: 52rem), print {
+@media screen and (max-width: 52rem), print and (orientation: portrait) {
   .easel { grid-template-columns: 1fr }
 }
 
