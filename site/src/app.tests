@@ -107,6 +107,24 @@ test "a surprise is two different subjects that have scenes in common" {
   }
 }
 
+// Opens the page for someone who has drawn this many of the catalog's scenes lately.
+fn open_having_drawn(count: Size, address: Str) -> BrowserTab {
+  rests =
+    catalog.scenes[..count].map(it => `"` + it.id + `":{"reason":"drawn","since":"2027-03-01"}`)
+  tab = open_tab(address)
+  tab.store(:unsent, "notebook", "\{\"rests\":\{{rests.join(",")}\}\}")
+  tab
+}
+
+test "a surprise with close chains finds a scene after a month of drawing" {
+  tab = open_having_drawn(30, "/?reach=close")
+  expect tab.texts(css(".badge")) == ["30"]
+  for _ in 0..20 {
+    tab.click("Surprise me")
+    expect not titles(tab).is_empty()
+  }
+}
+
 // These answers come from a separate program that tried every walk through the catalog's files.
 test "the results are in order of length, and then of general words" {
   tab = open_tab("/")
