@@ -125,6 +125,17 @@ test "a surprise with close chains finds a scene after a month of drawing" {
   }
 }
 
+test "at any reach, a surprise is two different subjects, with a scene while eight are left" {
+  set_time_limit(120s)
+  drawn = each(24, 40, 48)
+  tab = open_having_drawn(drawn, "/?reach={each("close", "loose", "wild")}")
+  for _ in 0..4 {
+    tab.click("Surprise me")
+    expect tab.value("First subject") != tab.value("Second subject")
+    expect titles(tab).is_empty() == (drawn == catalog.scenes.size)
+  }
+}
+
 // These answers come from a separate program that tried every walk through the catalog's files.
 test "the results are in order of length, and then of general words" {
   tab = open_tab("/")
