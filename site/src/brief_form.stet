@@ -1,14 +1,13 @@
 // The sentence in which she names her two subjects, and the controls that go with it.
 import icons { Icon }
+import random
 import ./catalog { catalog, headlines }
 import ./desk
 import ./own_links { OwnLinks }
 import ./search { Brief }
 import ./subject_field { SubjectField }
 
-const tries = 12
-
-fn random_headline() -> Text { headlines[Random.below(headlines.size)] }
+const enough_scenes = 3
 
 // `first` and `second` are as the address has them, and `brief` has the words that they come to.
 pub view BriefForm(brief: Brief, edit first: Text, edit second: Text) {
@@ -19,11 +18,15 @@ pub view BriefForm(brief: Brief, edit first: Text, edit second: Text) {
     not subject.is_empty() and (@is_linking or not catalog.vocabulary.words.has(subject))
   }
 
-  // Not every pair has a scene in common, so this tries a few.
+  // Not every pair has scenes in common, so this keeps the best so far until one has enough.
   fn surprise() {
-    for _ in 0..tries {
-      (@first, @second) = (random_headline(), random_headline())
-      if desk.metaphors_for(Brief { ..brief, first: @first, second: @second }).size >= 3 { return }
+    var rng = random.new(Random.bytes(8).load_le64(0)), most = -1
+    words = rng.sample(headlines, headlines.size)
+    for at in 1..words.size {
+      pair = Brief { ..brief, first: words[at - 1], second: words[at] }
+      count = desk.metaphors_for(pair).size
+      if count > most { (@first, @second, most) = (pair.first, pair.second, count) }
+      if most >= enough_scenes { return }
     }
   }
 

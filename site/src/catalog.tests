@@ -47,3 +47,4 @@ test "every word can be typed, and every synonym leads to its word" {
 }
 
 expect headlines.all(word => catalog.vocabulary.words.has(word))
+expect Set.of(headlines).size == headlines.size
