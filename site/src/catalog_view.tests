@@ -37,3 +37,9 @@ test "a scene can be brought back from the catalog, and the others go on resting
   tab.click("Sketches")
   expect titles(tab).has("Noah's ark") and not titles(tab).has("Walking a tightrope")
 }
+
+test "a part is found by the name that the chains give it" {
+  tab = open_tab("/?tab=catalog")
+  tab.type("Search the catalog", "the leak")
+  expect titles(tab) == ["Bailing out a leaking boat"]
+}
