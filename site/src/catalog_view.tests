@@ -43,3 +43,18 @@ test "a part is found by the name that the chains give it" {
   tab.type("Search the catalog", "the leak")
   expect titles(tab) == ["Bailing out a leaking boat"]
 }
+
+test "every entry is found by each of the phrases that it shows" {
+  tab = open_tab("/?tab=catalog")
+  for kind in Kind.all {
+    for at, scene in catalog.scenes.filter(it => it.kind == kind) {
+      entry = ".shelf:nth-of-type({Int(kind) + 1}) .entry:nth-child({at + 1})"
+      for line in tab.texts(css("{entry} h3, {entry} .gist")) { expect mentions(scene, line) }
+      parts = tab.texts(css("{entry} li"))
+      expect parts.size == scene.parts.size
+      for line in parts {
+        for phrase in line.replace(":", ",").split(',') { expect mentions(scene, phrase) }
+      }
+    }
+  }
+}
