@@ -15,7 +15,8 @@ fn links_to(scene: Scene, part: Part) -> [Link] { links_by_end[scene.stop(part)]
 
 fn mentions(scene: Scene, typed: Str) -> Bool {
   cues = scene.parts.flat_map(part => links_to(scene, part).map(link => link.from.label()))
-  texts = [scene.title, scene.gist].list() + scene.parts.map(part => part.name) + cues
+  names = scene.parts.map(part => scene.stop(part).label())
+  texts = [scene.title, scene.gist].list() + names + cues
   texts.any(text => text_search.contains(text, typed.trim()))
 }
 
