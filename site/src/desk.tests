@@ -139,6 +139,18 @@ test "a tab that once couldn't save takes another tab's strike, and doesn't lose
   expect one.count(shown("budget – deficit")) == 0 and one.count(shown("flood – rain")) == 0
 }
 
+test "a Restore that couldn't be saved still holds once another tab has saved" {
+  one = open_tab("/")
+  one.click("Strike out flood – rain")
+  one.visit("/?tab=notebook")
+  one.set_storage_full(true)
+  one.click("Restore flood – rain")
+  one.set_storage_full(false)
+  open_tab("/").click(link_on(boat, "budget – deficit"))
+  one.reload()
+  expect one.texts(css(".struck del")) == ["budget – deficit"]
+}
+
 test "a tab that couldn't save keeps all its strikes if what's stored is erased or damaged" {
   tab = open_tab("/")
   tab.click("Strike out flood – rain")

@@ -78,3 +78,11 @@ test "a change to her links keeps one that another tab saved while this one was 
 
   expect tab.has_text(css(".own"), "road")
 }
+
+test "adding a link doesn't put back one that another tab removed while this one was frozen" {
+  tab = open_tab("/?first=bus+lanes&tab=notebook")
+  link(tab, "bus lanes", "deficit")
+  tab.store(:unsent, "notebook", `{}`, is_heard: false)
+  link(tab, "bus lanes", "gridlock")
+  expect tab.texts(css(".own li small")) == ["gridlock"]
+}
