@@ -86,3 +86,15 @@ test "adding a link doesn't put back one that another tab removed while this one
   link(tab, "bus lanes", "gridlock")
   expect tab.texts(css(".own li small")) == ["gridlock"]
 }
+
+test "a reload keeps her own links open, so the page is as she left it" {
+  tab = open_tab("/?tab=map&first=pension&second=student+loan&reach=wild")
+  tab.click("Add your own links")
+  tab.click(css("h1"))
+  tab.press("end")
+  before = tab.bounding_box(css("html"))
+  tab.reload()
+  expect tab.bounding_box(css("html")) == before
+  tab.click("Add your own links")
+  expect tab.count(css(".own-links")) == 0
+}
