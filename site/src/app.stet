@@ -58,6 +58,7 @@ view Page(
   edit second: Text = "flood",
   edit reach: Reach = :loose,
   edit tab: Tab = :sketches,
+  edit linking: Bool = false,
 ) at "/" {
   live brief = Brief {
     first: desk.vocabulary.subject_for(@first),
@@ -95,7 +96,7 @@ view Page(
           "in this tab for now, but will be lost if you close or reload it."
         </p>
       }
-      <BriefForm brief={@brief} first={edit @first} second={edit @second}/>
+      <BriefForm brief={@brief} first={edit @first} second={edit @second} is_linking={edit @linking}/>
       <div class="toolbar">
         <tabs.Tabs
           id="views"

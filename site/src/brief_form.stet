@@ -10,9 +10,7 @@ import ./subject_field { SubjectField }
 const enough_scenes = 3
 
 // `first` and `second` are as the address has them, and `brief` has the words that they come to.
-pub view BriefForm(brief: Brief, edit first: Text, edit second: Text) {
-  var is_linking = false
-
+pub view BriefForm(brief: Brief, edit first: Text, edit second: Text, edit is_linking: Bool) {
   // A subject that isn't in the catalog has no links but hers, so those are always shown.
   fn shows_links(subject: Str) -> Bool {
     not subject.is_empty() and (@is_linking or not catalog.vocabulary.words.has(subject))
