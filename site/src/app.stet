@@ -96,7 +96,12 @@ view Page(
           "in this tab for now, but will be lost if you close or reload it."
         </p>
       }
-      <BriefForm brief={@brief} first={edit @first} second={edit @second} is_linking={edit @linking}/>
+      <BriefForm
+        brief={@brief}
+        first={edit @first}
+        second={edit @second}
+        is_linking={edit @linking}
+      />
       <div class="toolbar">
         <tabs.Tabs
           id="views"
