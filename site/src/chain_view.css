@@ -33,4 +33,3 @@
 
 .strike :global(svg) { width: 0.65rem; height: 0.65rem; stroke-width: 3 }
 .strike:is(:hover, :focus-visible) span { scale: 1.35; background: var(--tone); color: var(--sheet) }
-.strike:is(:hover, :focus-visible) + .stop { text-decoration: line-through }

@@ -237,3 +237,15 @@ test "setting a scene aside can be undone, and the page says when few are left" 
   tab.click("Undo")
   expect titles(tab)[0] == boat
 }
+
+const chain_styles: Str = embed "chain_view.css"
+const page_styles: Str = embed "../style.css"
+
+// A test can't ask how text is decorated, so this reads the styles that a card's chains get.
+test "the word that takes a struck one's place under the pointer isn't crossed out" {
+  tab = open_tab("/")
+  tab.click(link_on(boat, "flood – the sea"))
+  expect top_chain(tab, "second") == ["flood", "rescue", "the bailer"]
+  expect tab.count(css("del")) == 0
+  expect not chain_styles.contains("line-through") and not page_styles.contains("line-through")
+}
