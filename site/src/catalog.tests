@@ -46,5 +46,13 @@ test "every word can be typed, and every synonym leads to its word" {
   }
 }
 
+test "every word is found with its spaces and hyphens swapped or left out" {
+  for word in catalog.vocabulary.words {
+    for gap in [" ", "-", ""] {
+      expect catalog.vocabulary.subject_for(word.replace("-", " ").replace(" ", gap)) == word
+    }
+  }
+}
+
 expect headlines.all(word => catalog.vocabulary.words.has(word))
 expect Set.of(headlines).size == headlines.size

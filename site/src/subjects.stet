@@ -9,16 +9,18 @@ const max_suggestions = 8
 // `synonyms` has other names for some of the words, such as "ai" for "artificial intelligence".
 pub data Vocabulary { words: List<Text>, synonyms: Map<Text, Text> }
 
-// The word that was meant, allowing for a synonym or a plural. If there's none, this is just the
-// tidied text.
+// The word that was meant, allowing for a synonym or a plural, or else for spaces and hyphens. If
+// there's none, this is just the tidied text.
 pub fn Vocabulary.subject_for(self, typed: Str) -> Text {
   text = tidy(typed)
+  if text.is_empty() { return text }
   for form in forms(text) {
     if @words.has(form) { return form }
     if @synonyms.get(form) is some(word) { return word }
   }
 
-  text
+  letters = run_together(text)
+  @words.first_where(word => run_together(word) == letters) else text
 }
 
 // The word that was meant, then those that begin with what was typed, then those that contain it.
@@ -49,6 +51,11 @@ fn tidy(typed: Str) -> Text {
   var words = unicode.words(folded).map(word => Text(word))
   while words.size > 1 and words[0] is "a" | "an" | "the" { words.remove(0) }
   words.join(" ").first_chars(max_length).trim()
+}
+
+// Pasted text may have Unicode's own hyphen, or its no-break one.
+fn run_together(text: Str) -> Text {
+  text.replace(" ", "").replace("-", "").replace("\u{2010}", "").replace("\u{2011}", "")
 }
 
 // The text itself, and then what its plural or its singular might be.

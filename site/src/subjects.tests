@@ -15,6 +15,19 @@ test "a plural, a singular or a synonym finds the known word" {
     == ["budget", "prices", "tax", "economy", "news", "tax", "cares"]
 }
 
+test "spaces and hyphens are overlooked, but only when nothing else matches" {
+  typed = ["tax payer", "Carbon-Tax", "carbontax", "tax - payer", "tax\u{2011}payer", "tax payers"]
+  expect typed.map(it => sample.subject_for(it))
+    == ["taxpayer", "carbon tax", "carbon tax", "taxpayer", "taxpayer", "tax payers"]
+  wider = Vocabulary { ..sample, words: sample.words + ["tax payers", "carbontax"] }
+  expect wider.subject_for("tax payer") == "tax payers"
+  expect wider.subject_for("carbontax") == "carbontax"
+}
+
+test "a blank is never taken for a word" {
+  expect Vocabulary { ..sample, words: ["-", "s"] }.subject_for(" ") == ""
+}
+
 test "a subject that's read again from the address is the same subject" (typed: Text) {
   subject = sample.subject_for(typed)
   expect sample.subject_for(subject) == subject
