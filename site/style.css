@@ -45,13 +45,19 @@ p { margin: 0 }
 .brief { display: grid; gap: 0.6rem; padding-block: 1.3rem 0.5rem }
 
 .sentence {
-  display: flex;
-  flex-wrap: wrap;
+  display: grid;
+  grid-template: "lead first and second" ". first-offer . second-offer" / auto minmax(0, 11em) auto minmax(0, 11em);
+  justify-content: start;
   align-items: baseline;
-  gap: 0.4rem 0.7rem;
+  column-gap: 0.7rem;
   font: clamp(1.35rem, 3vw, 2.1rem) var(--font-heading);
 
-  .field { flex: 1 1 7em; min-width: 0; max-width: 11em }
+  > :first-child { grid-area: lead; white-space: nowrap }
+  .and { grid-area: and }
+  .field.first { grid-area: first }
+  .field.second { grid-area: second }
+  .offer.first { grid-area: first-offer }
+  .offer.second { grid-area: second-offer }
 
   input {
     width: 100%;
@@ -69,10 +75,20 @@ p { margin: 0 }
   .floating-panel { font: 1rem var(--font-sans) }
 
   @media (max-width: 44rem) {
-    > :first-child { flex-basis: 100% }
-    .field { flex-basis: 60%; max-width: none }
-    .field.first { flex-basis: 100% }
+    grid-template: "lead lead" "first first" "first-offer first-offer" "and second" ". second-offer" / auto minmax(0, 1fr);
+    .field { margin-top: 0.4rem }
   }
+}
+
+.offer {
+  align-self: start;
+  color: var(--pencil);
+  font: 0.9rem var(--font-sans);
+  overflow-wrap: anywhere;
+
+  p { display: flex; flex-wrap: wrap; align-items: center; gap: 0.2rem 0.6rem; margin-top: 0.4rem }
+  b { color: var(--tone) }
+  button { height: auto; white-space: normal }
 }
 
 .tools { display: flex; flex-wrap: wrap; gap: 0.3rem; margin-left: -0.6rem }

@@ -11,6 +11,7 @@ import ./notebook { Notebook }
 import ./notebook_view { NotebookView }
 import ./results { Results }
 import ./search { Brief }
+import ./subjects { Subject }
 import ./web { Link }
 
 // The notebook is only stored by `desk.save`, whose changes keep every strike, by `desk.restore`,
@@ -55,18 +56,32 @@ table Reach | links: Size | label: Str {
 // The subjects are kept in the address, so that a search can be bookmarked or sent to an editor.
 view Page(
   edit first: Text = "budget",
+  edit first_typed: Text = "",
   edit second: Text = "flood",
+  edit second_typed: Text = "",
   edit reach: Reach = :loose,
   edit tab: Tab = :sketches,
   edit linking: Bool = false,
 ) at "/" {
-  live brief = Brief {
-    first: desk.vocabulary.subject_for(@first),
-    second: desk.vocabulary.subject_for(@second),
-    reach: @reach.links,
-  }
+  live given =
+    (Subject { word: @first, typed: @first_typed }, Subject { word: @second, typed: @second_typed })
 
+  live meant = (desk.vocabulary.read(@given.0), desk.vocabulary.read(@given.1))
+  live brief = Brief { first: @meant.0.word, second: @meant.1.word, reach: @reach.links }
   live metaphors = desk.metaphors_for(@brief)
+
+  fn set_first(subject: Subject) { (@first, @first_typed) = (subject.word, subject.typed) }
+  fn set_second(subject: Subject) { (@second, @second_typed) = (subject.word, subject.typed) }
+
+  // An older address doesn't say that a subject is her own, and nor does one from before its first
+  // link. It has to by the time that the last link goes, or she sends the address on.
+  task settle_address {
+    run while @given != @meant
+
+    (one, other) = copy @meant
+    set_first(one)
+    set_second(other)
+  }
 
   var open_scene: Text? = none
   live on_board = @metaphors.first_where(it => @open_scene == it.scene.id)
@@ -98,9 +113,11 @@ view Page(
       }
       <BriefForm
         brief={@brief}
-        first={edit @first}
-        second={edit @second}
+        first={@meant.0}
+        second={@meant.1}
         is_linking={edit @linking}
+        on.first={set_first(value)}
+        on.second={set_second(value)}
       />
       <div class="toolbar">
         <tabs.Tabs

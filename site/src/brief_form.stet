@@ -5,12 +5,20 @@ import ./catalog { catalog, headlines }
 import ./desk
 import ./own_links { OwnLinks }
 import ./search { Brief }
-import ./subject_field { SubjectField }
+import ./subject_field { KeepOffer, SubjectField }
+import ./subjects { Subject }
 
 const enough_scenes = 3
 
-// `first` and `second` are as the address has them, and `brief` has the words that they come to.
-pub view BriefForm(brief: Brief, edit first: Text, edit second: Text, edit is_linking: Bool) {
+// `brief` has the words of `first` and `second`.
+pub view BriefForm(
+  brief: Brief,
+  first: Subject,
+  second: Subject,
+  edit is_linking: Bool,
+  on.first: Subject,
+  on.second: Subject,
+) {
   // A subject that isn't in the catalog has no links but hers, so those are always shown.
   fn shows_links(subject: Str) -> Bool {
     not subject.is_empty() and (@is_linking or not catalog.vocabulary.words.has(subject))
@@ -23,7 +31,12 @@ pub view BriefForm(brief: Brief, edit first: Text, edit second: Text, edit is_li
     for at in 1..words.size {
       pair = Brief { ..brief, first: words[at - 1], second: words[at] }
       count = desk.metaphors_for(pair).size
-      if count > most { (@first, @second, most) = (pair.first, pair.second, count) }
+      if count > most {
+        most = count
+        on.first(Subject { word: pair.first })
+        on.second(Subject { word: pair.second })
+      }
+
       if most >= enough_scenes { return }
     }
   }
@@ -31,9 +44,22 @@ pub view BriefForm(brief: Brief, edit first: Text, edit second: Text, edit is_li
   <section class="brief" aria-label="Subjects">
     <div class="sentence">
       <span>"Draw something about"</span>
-      <SubjectField class="field first" label="First subject" subject={edit @first}/>
-      <span>"and"</span>
-      <SubjectField class="field second" label="Second subject" subject={edit @second}/>
+      <SubjectField
+        class="field first"
+        label="First subject"
+        subject={first}
+        on.change={on.first(value)}
+      />
+      <span class="and">"and"</span>
+      <SubjectField
+        class="field second"
+        label="Second subject"
+        subject={second}
+        on.change={on.second(value)}
+      />
+      // These come after both fields, so that Tab still goes from one field to the other.
+      <KeepOffer class="first" subject={first} on.keep={on.first(first.kept())}/>
+      <KeepOffer class="second" subject={second} on.keep={on.second(second.kept())}/>
     </div>
     <div class="tools">
       <button class="ghost small" on.click={surprise()}>
@@ -54,7 +80,7 @@ pub view BriefForm(brief: Brief, edit first: Text, edit second: Text, edit is_li
           key={brief.first}
           class="first"
           subject={brief.first}
-          on.replace={@first = value}
+          on.replace={on.first(Subject { word: value })}
         />
       }
       if shows_links(brief.second) and brief.second != brief.first {
@@ -62,7 +88,7 @@ pub view BriefForm(brief: Brief, edit first: Text, edit second: Text, edit is_li
           key={brief.second}
           class="second"
           subject={brief.second}
-          on.replace={@second = value}
+          on.replace={on.second(Subject { word: value })}
         />
       }
     </div>

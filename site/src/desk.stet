@@ -33,9 +33,12 @@ pub live note_count = @notebook.struck.size + @resting.size + @notebook.own.size
 // The catalog's links and words, together with her own.
 live whole_web = @notebook.added_to(catalog.web)
 
+live own_subjects = @notebook.own.keys().filter(it => not catalog.vocabulary.words.has(it))
+
 pub live vocabulary = Vocabulary {
   ..catalog.vocabulary,
-  words: Set.of(catalog.vocabulary.words + @notebook.own.keys()).keys(),
+  words: catalog.vocabulary.words + @own_subjects,
+  own: @own_subjects,
 }
 
 fn local_today() -> Date { locale.local_date(Clock.now()) else time.date(Clock.now()) }

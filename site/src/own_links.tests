@@ -3,7 +3,7 @@ import ./app { titles, top_chain }
 
 with test_tabs
 
-fn link(tab: BrowserTab, subject: Str, word: Str) {
+pub fn link(tab: BrowserTab, subject: Str, word: Str) {
   tab.type("Words to link to {subject}", word)
   tab.press("enter")
 }

@@ -1,4 +1,4 @@
-// Turns what someone types into a word of the web.
+// Turns what someone types into a word of the web, unless she keeps her own.
 import text_search
 import unicode
 
@@ -7,7 +7,32 @@ pub const max_length = 30
 const max_suggestions = 8
 
 // `synonyms` has other names for some of the words, such as "ai" for "artificial intelligence".
-pub data Vocabulary { words: List<Text>, synonyms: Map<Text, Text> }
+// `own` has those of the words that are only known by links of her own.
+pub data Vocabulary { words: List<Text>, synonyms: Map<Text, Text>, own: List<Text> = [] }
+
+// A subject as the address has it. `word` is what's searched for. `typed` is what she entered, if
+// that was taken for another word or has been kept, and then `word` is settled for good.
+pub data Subject { word: Text, typed: Text = "" }
+
+// Her own word, if it was taken for another.
+pub fn Subject.offer(self) -> Text? {
+  if @typed.is_empty() or @typed == @word { none } else { @typed }
+}
+
+pub fn Subject.kept(self) -> Subject { Subject { word: @typed, typed: @typed } }
+
+pub fn Subject.is_kept_as(self, text: Str) -> Bool {
+  not @typed.is_empty() and @typed == @word and @word == tidy(text)
+}
+
+// What's meant by an address, or by a word that she has just typed. A subject with links of her own
+// comes back as kept, so that it's still itself without them.
+pub fn Vocabulary.read(self, given: Subject) -> Subject {
+  text = tidy(given.word)
+  if not given.typed.is_empty() { return Subject { word: text, typed: tidy(given.typed) } }
+  word = @subject_for(given.word)
+  Subject { word, typed: if word != text or @own.has(word) { text } else { "" } }
+}
 
 // The word that was meant, allowing for a synonym or a plural, or else for spaces and hyphens. If
 // there's none, this is just the tidied text.
