@@ -6,11 +6,12 @@ import time { Date }
 import widgets/toasts
 import ./catalog { catalog }
 import ./notebook { Change, Notebook, Reason }
+import ./removal { Removal }
 import ./scenes { Scene }
 import ./search { Brief, Metaphor }
 import ./subjects { Vocabulary }
 import ./web { Link }
-import ./wording { strike_notice }
+import ./wording { removal_notice, strike_notice }
 
 const slot_key = "notebook"
 
@@ -22,6 +23,9 @@ live other_tabs = storage.watch(slot_key, on.outside_change: catch_up())
 
 // What was stored when this tab last looked. Its unsaved changes are whatever differs from this.
 var last_seen: Text? = none
+
+// What the notice that's showing would put back, if it's about her own links.
+var undoable: Removal? = none
 
 pub live notebook = @saved.value
 pub live is_unreadable = @saved.is_unreadable
@@ -106,16 +110,25 @@ pub fn bring_back(scene: Str) { save(:bring_back(scene)) }
 pub fn choose_links(subject: Str, words: [Text]) {
   shown = @notebook.words_for(subject)
   save(:associate(subject, words.filter(word => not shown.has(word))))
-  save(:dissociate(subject, shown.filter(word => not words.has(word))))
+  dropped = shown.filter(word => not words.has(word))
+  if dropped.is_empty() { return }
+  removal = remove_links(subject, dropped)
+  offer_undo(removal_notice(removal), :put_back(removal))
 }
 
 pub fn forget(subject: Str) {
   words = copy (@notebook.own.get(subject) else return)
-  save(:dissociate(subject, words))
-  offer_undo("Removed your links from {subject}.", :associate(subject, words))
+  offer_undo("Removed your links from {subject}.", :put_back(remove_links(subject, words)))
 }
 
-type Undo = restore(Link) | bring_back(Text) | associate(subject: Text, words: List<Text>)
+// Returns all that Undo should now put back.
+fn remove_links(subject: Str, words: [Text]) -> Removal {
+  removal = Removal { subject, words }.after(@undoable, @notebook.words_for(subject))
+  save(:dissociate(subject, words))
+  removal
+}
+
+type Undo = restore(Link) | bring_back(Text) | put_back(Removal)
 
 // Only the latest change has a toast, so that a run of them doesn't bury the results.
 action offer_undo(notice: Text, undo: Undo) {
@@ -127,11 +140,14 @@ action offer_undo(notice: Text, undo: Undo) {
     (notice, toasts.Kind.info)
   }
 
-  if not await toasts.show_with_button(text, "Undo", kind: kind) { return }
+  @undoable = if undo is :put_back(removal) { removal } else { none }
+  is_pressed = await toasts.show_with_button(text, "Undo", kind: kind)
+  @undoable = none
+  if not is_pressed { return }
   match undo {
     :restore(link) => undo_strike(link)
     :bring_back(scene) => bring_back(scene)
-    :associate(subject, words) => save(:associate(subject, words))
+    :put_back(removal) => save(:associate(removal.subject, removal.words))
   }
 }
 

@@ -4,6 +4,7 @@ import time { Date }
 import ./casting { Casting, Role }
 import ./catalog { catalog, scene_title }
 import ./notebook { Rest }
+import ./removal { Removal }
 import ./scenes { Scene }
 import ./search { Brief }
 import ./web { Link }
@@ -49,6 +50,10 @@ pub fn strike_notice(link: Link, lost: Int) -> Text {
   }
 
   "Struck out {full_link_name(link)}. {effect}."
+}
+
+pub fn removal_notice(removal: Removal) -> Text {
+  "Removed {removal.subject} – {removal.words.join(", ")}."
 }
 
 pub fn rest_status(rest: Rest, today: Date) -> Text {

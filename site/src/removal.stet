@@ -1,0 +1,14 @@
+// The links of her own that one Undo would put back.
+
+pub data Removal { subject: Text, words: List<Text> }
+
+// Takes in the removal whose notice is still showing, if that was from the same subject. `linked`
+// has the subject's words from just before this one, so a word that she has added again is left
+// out.
+pub fn Removal.after(self, earlier: Removal?, linked: [Text]) -> Removal {
+  some(other) = earlier else return self
+  if other.subject != @subject { return self }
+
+  // Backspace works from the end, so this is the order that the chips were in.
+  Removal { ..self, words: @words + other.words.filter(word => not linked.has(word)) }
+}
