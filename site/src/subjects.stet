@@ -25,13 +25,40 @@ pub fn Subject.is_kept_as(self, text: Str) -> Bool {
   not @typed.is_empty() and @typed == @word and @word == tidy(text)
 }
 
-// What's meant by an address, or by a word that she has just typed. A subject with links of her own
-// comes back as kept, so that it's still itself without them.
+// What's meant by an address, or by a word that she has just typed.
 pub fn Vocabulary.read(self, given: Subject) -> Subject {
+  // Once a subject is settled, it makes no difference whose vocabulary reads it.
+  claim if not given.typed.is_empty() {
+    result == Subject { word: tidy(given.word), typed: tidy(given.typed) }
+  }
+
+  // A known word that's typed exactly means itself, whether it's the web's or her own.
+  claim if given.typed.is_empty() and @words.has(tidy(given.word)) {
+    result.word == tidy(given.word)
+  }
+
+  // She's offered her own word just when another is searched for.
+  claim if given.typed.is_empty() {
+    result.offer() == if result.word == tidy(given.word) { none } else { some(tidy(given.word)) }
+  }
+
+  // A subject that's only known by her links is settled, so it doesn't depend on them.
+  claim if given.typed.is_empty() and @own.has(result.word) and not result.word.is_empty() {
+    not result.typed.is_empty()
+  }
+
   text = tidy(given.word)
   if not given.typed.is_empty() { return Subject { word: text, typed: tidy(given.typed) } }
   word = @subject_for(given.word)
   Subject { word, typed: if word != text or @own.has(word) { text } else { "" } }
+}
+
+// Whoever opens the address that's left once she has taken an offer, and whatever links they have,
+// it's her own word that's searched for, and nothing more is offered.
+pub proof fn stays_kept(offered: Subject, anyones: Vocabulary) {
+  claim if offered.offer() is some(hers) {
+    anyones.read(offered.kept()).word == tidy(hers) and anyones.read(offered.kept()).offer() is none
+  }
 }
 
 // The word that was meant, allowing for a synonym or a plural, or else for spaces and hyphens. If

@@ -33,6 +33,15 @@ test "a subject that's read again from the address is the same subject" (typed: 
   expect sample.subject_for(subject) == subject
 }
 
+// The claims allow for tidying a subject again, so this is to see that doing so changes nothing.
+test "what the page writes in the address reads back the same" (typed: Text) {
+  subject = sample.read(Subject { word: typed })
+  expect sample.read(subject) == subject
+  hers = Vocabulary { ..sample, words: sample.words + [tidy(typed)], own: [tidy(typed)] }
+  kept = hers.read(Subject { word: typed })
+  expect kept.word == tidy(typed) and sample.read(kept) == kept
+}
+
 test "suggestions begin with the likeliest" {
   expect sample.suggestions("Tax") == ["tax", "taxpayer", "carbon tax"]
   expect sample.suggestions("levy") == ["tax"] and sample.suggestions("").is_empty()
