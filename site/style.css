@@ -42,6 +42,9 @@ p { margin: 0 }
 .unsaved { position: sticky; top: 0.5rem; z-index: 2; margin-top: 0.8rem }
 @media print { .unsaved { display: none } }
 
+/* A notice can name a long subject, which mustn't push its Undo off the screen. */
+[data-kind] { overflow-wrap: anywhere }
+
 .brief { display: grid; gap: 0.6rem; padding-block: 1.3rem 0.5rem }
 
 .sentence {
@@ -88,7 +91,7 @@ p { margin: 0 }
 
   p { display: flex; flex-wrap: wrap; align-items: center; gap: 0.2rem 0.6rem; margin-top: 0.4rem }
   b { color: var(--tone) }
-  button { height: auto; white-space: normal }
+  button { max-width: 100%; height: auto; white-space: normal }
 }
 
 .tools { display: flex; flex-wrap: wrap; gap: 0.3rem; margin-left: -0.6rem }

@@ -116,3 +116,16 @@ test "a removal that couldn't be saved says so, and can still be undone" {
   tab.click("Undo")
   expect chips(tab) == ["deficit", "gridlock", "traffic", "road"]
 }
+
+test "Undo and the offer fit a phone, even with the longest of subjects" {
+  subject = "w".repeat(29)
+  tab = open_tab("/?first={subject}")
+  tab.resize(360, 740)
+  link(tab, subject, "deficit")
+  tab.visit("/?first={subject}s")
+  remove(tab, "deficit")
+  for button in ["Undo", "Keep “{subject}s”"] {
+    place = tab.bounding_box(button)
+    expect place.x + place.width <= tab.bounding_box(css(".masthead")).width + 15.0
+  }
+}
