@@ -3,6 +3,7 @@ import text_search
 import ./card { SetAside }
 import ./catalog { catalog }
 import ./desk
+import ./notebook { Reason }
 import ./scenes { Kind, Part, Scene }
 import ./sketch { PlainSketch }
 import ./web { Link }
@@ -74,9 +75,8 @@ view Entry(scene: Scene) {
         >
           "Bring back"
         </button>
-      } else {
-        <SetAside scene={scene} reason={:drawn}/>
       }
+      if @rest?.reason != Reason.drawn { <SetAside scene={scene} reason={:drawn}/> }
     </footer>
   </article>
 }

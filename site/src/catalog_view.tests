@@ -38,6 +38,18 @@ test "a scene can be brought back from the catalog, and the others go on resting
   expect titles(tab).has("Noah's ark") and not titles(tab).has("Walking a tightrope")
 }
 
+test "a scene that's out for today can be marked as drawn, and Undo leaves it out for today" {
+  tab = open_tab("/")
+  tab.click("Not today: Noah's ark")
+  tab.click("Catalog")
+  expect tab.texts(css(".resting small")) == ["Passed over, back tomorrow"]
+  tab.click("Drawn lately: Noah's ark")
+  expect tab.texts(css(".resting small")) == ["Marked drawn Mar 1, back in 30 days"]
+  expect tab.texts(css(".resting button")) == ["Bring back"]
+  tab.click("Undo")
+  expect tab.texts(css(".resting small")) == ["Passed over, back tomorrow"]
+}
+
 test "a part is found by the name that the chains give it" {
   tab = open_tab("/?tab=catalog")
   tab.type("Search the catalog", "the leak")

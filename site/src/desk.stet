@@ -5,7 +5,7 @@ import storage
 import time { Date }
 import widgets/toasts
 import ./catalog { catalog }
-import ./notebook { Change, Notebook, Reason }
+import ./notebook { Change, Notebook, Reason, Rest }
 import ./removal { Removal }
 import ./scenes { Scene }
 import ./search { Brief, Metaphor }
@@ -60,10 +60,15 @@ pub fn metaphors_for(brief: Brief) -> List<Metaphor> {
   search.find(@whole_web, catalog.scenes, @notebook, brief, @today)
 }
 
-// Every change but `restore` has to come through here, as the claims in app.stet make sure.
-fn save(change: Change) {
+// Every change but `restore` has to come through here, as the claims in app.stet make sure. It
+// returns the notebook that it changed, which may be newer than the one that she was shown.
+fn save(change: Change) -> ignorable Notebook {
   catch_up()
-  @saved.change(it => it.apply(change))
+  @saved.change(it => {
+    before = copy it
+    it.apply(change)
+    before
+  })
 }
 
 // If another tab has saved while this one couldn't, this puts the two tabs' changes together. A
@@ -99,9 +104,9 @@ pub fn restore(link: Link) {
 pub fn set_aside(scene: Scene, reason: Reason) {
   day = local_today()
   @today = day
-  save(:set_aside(scene.id, reason, day))
+  earlier = save(:set_aside(scene.id, reason, day)).rests.get(scene.id)
   until = if reason == :drawn { "for {reason.days} days" } else { "until tomorrow" }
-  offer_undo("“{scene.title}” is set aside {until}.", :bring_back(scene.id))
+  offer_undo("“{scene.title}” is set aside {until}.", :rest_as_before(scene.id, earlier))
 }
 
 pub fn bring_back(scene: Str) { save(:bring_back(scene)) }
@@ -128,7 +133,7 @@ fn remove_links(subject: Str, words: [Text]) -> Removal {
   removal
 }
 
-type Undo = restore(Link) | bring_back(Text) | put_back(Removal)
+type Undo = restore(Link) | rest_as_before(Text, Rest?) | put_back(Removal)
 
 // Only the latest change has a toast, so that a run of them doesn't bury the results.
 action offer_undo(notice: Text, undo: Undo) {
@@ -146,7 +151,10 @@ action offer_undo(notice: Text, undo: Undo) {
   if not is_pressed { return }
   match undo {
     :restore(link) => undo_strike(link)
-    :bring_back(scene) => bring_back(scene)
+    :rest_as_before(scene, earlier) => {
+      bring_back(scene)
+      if earlier is some(rest) { save(:set_aside(scene, rest.reason, rest.since)) }
+    }
     :put_back(removal) => save(:associate(removal.subject, removal.words))
   }
 }
