@@ -13,9 +13,9 @@ h2 { height: 2.2rem; overflow: hidden; color: var(--tone); font-size: 1.5rem; wh
 
 .node { position: absolute; display: flex; align-items: center; font-size: 0.82rem; line-height: 1.1 }
 .node :global(.strike) { flex: none; width: 1.5rem; margin-inline-start: -0.25rem; background: none }
-.node :global(.stop) { overflow-wrap: normal }
-.node :global(.part) { padding-inline: 0.3rem }
-.name { display: grid; padding-inline: 0.2rem; background: var(--sheet); direction: ltr; text-align: center }
+.node :global(.part) { padding-inline: 0.3rem; overflow-wrap: normal }
+/* In a face that's wider than was guessed, a word breaks before it runs into the lines. */
+.name { display: grid; min-width: 0; padding-inline: 0.2rem; background: var(--sheet); direction: ltr; text-align: center }
 
 .scenes { flex: 0 0 13.5rem; margin: 2.2rem 0 0; padding: 0; list-style: none }
 .scenes li { margin: 0; padding-block: 3px }

@@ -1,13 +1,14 @@
 // The best results at a glance: scenes down the middle, and a tree of chains from each subject.
 import ./chain_view { StopName, StrikeButton }
-import ./map_layout { Branch, Tree, lay_out }
+import ./map_layout { Branch, Column, Tree, lay_out }
 import ./search { Brief, Metaphor }
 import ./sketch { PlainSketch }
 
-// Heights are in pixels, and a column is 100 units wide, however far it's stretched.
+// Heights are in pixels. So are widths, until they're stretched to fill a wider window.
 const row_height = 54
-const column_width = 100
-const gutter = 26
+
+// The scenes down the middle, and the map's padding.
+const middle_width = 250
 
 pub view MapView(brief: Brief, metaphors: [Metaphor], on.open: Text) {
   // The rows that are picked out, because the pointer or the focus is on something that they use.
@@ -25,7 +26,7 @@ pub view MapView(brief: Brief, metaphors: [Metaphor], on.open: Text) {
   <div class="scroller" tabindex="-1">
     <div
       class="map"
-      style.min-width="{(full_width(@firsts) + full_width(@seconds)) * 11 / 10 + 250}px"
+      style.min-width="{full_width(@firsts.measure()) + full_width(@seconds.measure()) + middle_width}px"
     >
       <Side
         class="first"
@@ -75,7 +76,8 @@ fn is_dim(rows: [Int], lit: [Int]) -> Bool {
 
 // The second side is drawn like the first, and its styles mirror it.
 view Side(brief: Brief, subject: Str, tree: Tree, rows: Int, edit lit: List<Int>, ...div) {
-  width = full_width(tree)
+  columns = tree.measure()
+  width = full_width(columns)
 
   <div class="side" style.flex-grow="{width}" ...>
     <h2>{subject}</h2>
@@ -88,28 +90,28 @@ view Side(brief: Brief, subject: Str, tree: Tree, rows: Int, edit lit: List<Int>
       >
         for branch in tree.branches {
           <path
-            d={curve(tree, branch)}
+            d={curve(columns, branch)}
             stroke-width={1.0 + F64(min(branch.rows.size, 6)) * 0.5}
             class.dim={is_dim(branch.rows, @lit)}
           />
         }
       </svg>
       for branch in tree.branches {
-        <Node brief={brief} tree={tree} branch={branch} lit={edit @lit}/>
+        <Node brief={brief} columns={columns} branch={branch} lit={edit @lit}/>
       }
     </div>
   </div>
 }
 
-view Node(brief: Brief, tree: Tree, branch: Branch, edit lit: List<Int>) {
-  left = branch.to.column * column_width + gutter
+view Node(brief: Brief, columns: [Column], branch: Branch, edit lit: List<Int>) {
+  column = columns[branch.to.column]
 
   <div
     class="node"
     class.dim={is_dim(branch.rows, @lit)}
     style.inset-block-start="{branch.to.row * row_height}px"
-    style.inset-inline-start="{percent_of(tree, left)}%"
-    style.width="{percent_of(tree, edge_after(tree, branch.to.column) - left)}%"
+    style.inset-inline-start="{percent_of(columns, column.start)}%"
+    style.width="{percent_of(columns, column.end - column.start)}%"
     style.height="{row_height}px"
     on.pointerenter={@lit = branch.rows}
     on.pointerleave={@lit = []}
@@ -123,22 +125,19 @@ view Node(brief: Brief, tree: Tree, branch: Branch, edit lit: List<Int>) {
 
 // A line drops to its row in the gutter after the column that it leaves, and then runs straight
 // through the word that it reaches.
-fn curve(tree: Tree, branch: Branch) -> Text {
-  (left, right) = (edge_after(tree, branch.from.column), edge_after(tree, branch.to.column))
+fn curve(columns: [Column], branch: Branch) -> Text {
+  right = columns[branch.to.column].end
   (top, bottom) = (middle_of(branch.from.row), middle_of(branch.to.row))
   if branch.from.column < 0 { return "M4 0V{bottom - 16}q0 16 12 16H{right}" }
-  if top == bottom { return "M{left} {top}H{right}" }
-  lane = F64(left - 4) + tree.lane(branch.from) * F64(gutter)
-  "M{left - 8} {top}H{lane - 6.0}q6 0 6 10V{bottom - 10}q0 10 6 10H{right}"
+  from = columns[branch.from.column]
+  if top == bottom { return "M{from.end} {top}H{right}" }
+  "M{from.end} {top}H{from.lane(branch.from.row) - 6}q6 0 6 10V{bottom - 10}q0 10 6 10H{right}"
 }
 
-// The last column is wider, since the names of parts are.
-fn edge_after(tree: Tree, column: Int) -> Int {
-  (column + 1) * column_width + if column == tree.columns - 1 { 25 } else { 0 }
+fn full_width(columns: [Column]) -> Int { columns[columns.size - 1].end }
+
+fn percent_of(columns: [Column], units: Int) -> F64 {
+  F64(units) * 100.0 / F64(full_width(columns))
 }
-
-fn full_width(tree: Tree) -> Int { edge_after(tree, tree.columns - 1) }
-
-fn percent_of(tree: Tree, units: Int) -> F64 { F64(units) * 100.0 / F64(full_width(tree)) }
 
 fn middle_of(row: Int) -> Int { row * row_height + row_height / 2 }

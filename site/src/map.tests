@@ -13,7 +13,7 @@ test "the map shows each link once, and draws a shared one from the word that it
 
   // The line to the fire leaves "danger" in the middle of the third row, and drops to the fourth.
   to_fire = css(".side.second .lines path:nth-child(6)")
-  expect tab.attribute(to_fire, "d") == "M92 135H103q6 0 6 10V179q0 10 6 10H225"
+  expect tab.attribute(to_fire, "d") == "M89 135H95q6 0 6 10V179q0 10 6 10H203"
   expect tab.attribute(to_fire, "stroke-width") == "1.5"
   expect tab.attribute(css(".side.second .lines path:nth-child(4)"), "stroke-width") == "2.5"
 }
@@ -53,4 +53,49 @@ test "each row of the map has its own card's chains and parts, and opens its own
 
   tab.click("Open: Walking a tightrope")
   expect tab.texts(css(".board h2")) == ["Walking a tightrope"]
+}
+
+// A stretch of line that drops down a gutter, in the window's pixels. `top` tells whose it is.
+data Drop { x: F64, top: F64, bottom: F64 }
+
+fn drops(tab: BrowserTab, side: Str) -> List<Drop> {
+  var found = List<Drop>()
+  for at, box in tab.bounding_boxes(css(".side.{side} .lines path")) {
+    path =
+      tab.attribute(css(".side.{side} .lines path:nth-child({at + 1})"), "d") else panic("no d")
+    if not path.contains("q6 0") { continue }
+
+    // The path reads "M left top H turn q… H right", and the second side is mirrored.
+    numbers = path.replace("M", "").replace("H", " ").replace("q", " ").words().list()
+    [left, turn, right] = [0, 2, numbers.size - 1].filter_map(i => numbers[i].to_float())
+      else panic("unexpected path: {path}")
+    along = (turn + 6.0 - left) / (right - left)
+    x = box.x + box.width * if side == "first" { along } else { 1.0 - along }
+    found.push(Drop { x, top: box.y, bottom: box.y + box.height })
+  }
+
+  found
+}
+
+test "the map's lines keep apart, and clear of the words, however wide the window is" {
+  set_time_limit(120s)
+  pair = each("artificial+intelligence&second=cost+of+living", "budget&second=misinformation")
+  tab = open_tab("/?tab=map&reach=wild&first={pair}")
+  for width in [360, 1280] {
+    tab.resize(width, 800)
+    for side in ["first", "second"] {
+      lines = drops(tab, side)
+      words = tab.bounding_boxes(css(".side.{side} :is(.stop, .general, .strike span)"))
+      expect not lines.is_empty()
+      for line in lines {
+        for other in lines {
+          expect (other.top - line.top).abs() < 5.0 or (other.x - line.x).abs() >= 10.0
+        }
+
+        for word in words {
+          expect line.x <= word.x - 9.0 or line.x >= word.x + word.width + 9.0
+        }
+      }
+    }
+  }
 }

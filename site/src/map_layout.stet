@@ -1,7 +1,8 @@
 // Lays out one subject's chains as a tree, with a row for each result. A word sits in the row of
 // the first chain that uses it, so every row holds only its own chain's words, and nothing
 // overlaps.
-import ./web { Link }
+import ./lettering { text_width }
+import ./web { Link, Stop }
 
 // The subject is above and outside the grid, at column -1 and row -1.
 pub data Cell { column: Int, row: Int }
@@ -53,13 +54,42 @@ spec fn is_drawn(branches: Map<Link, Branch>, row: Int, links: [Link]) -> Bool {
   every link in links { branches.get(link) is some(branch) and branch.rows.has(row) }
 }
 
-// Each word with a branch to a later row has a lane of its own to drop down, so that no two lines
-// merge. This gives the place of a cell's lane among its column's, from 0 to 1. Higher words get
-// the farther lanes.
-pub fn Tree.lane(self, cell: Cell) -> F64 {
-  forks = @branches.filter(it => it.from.column == cell.column and it.from.row != it.to.row)
-  rows = Set.of(forks.map(it => it.from.row))
-  F64(rows.count(row => row >= cell.row)) / F64(rows.size + 1)
+// These are in pixels, where the map is at its narrowest.
+const trunk_room = 18
+const strike_room = 26
+const font_size = 13.2
+const lane_gap = 12
+
+// Where a column's words go, with their strike buttons. After them comes a gutter, with a lane for
+// each word that has a branch to a later row. `forks` has those words' rows.
+pub data Column { start: Int, end: Int, forks: List<Int> }
+
+// Each column is as wide as its words need, and each gutter as wide as its lanes do.
+pub fn Tree.measure(self) -> List<Column> {
+  var columns = List<Column>(), start = trunk_room
+  for at in 0..@columns {
+    widest = @branches.filter(it => it.to.column == at).map(it => room_for(it.link.to)).max()
+    forking = @branches.filter(it => it.from.column == at and it.from.row != it.to.row)
+    forks = Set.of(forking.map(it => it.from.row)).keys()
+    end = start + strike_room + (widest else 0)
+    columns.push(Column { start, end, forks })
+    start = end + if forks.is_empty() { 4 } else { (forks.size + 1) * lane_gap }
+  }
+
+  columns
+}
+
+// Where the lines from the word in this row drop down. Higher words get the farther lanes.
+pub fn Column.lane(self, row: Int) -> Int { @end + @forks.count(it => it >= row) * lane_gap }
+
+// A name may wrap at its spaces, over two lines or so. A short one leaves room for “very general”
+// below it, and a part's has some padding.
+fn room_for(stop: Stop) -> Int {
+  name = stop.label()
+  var ems = max(3.0, text_width(name) / 2.0)
+  for word in name.words() { ems = max(ems, text_width(word)) }
+  Int((ems * font_size).ceil().to_int() else panic("a width is finite"))
+    + if stop is :part(_, _) { 12 } else { 0 }
 }
 
 test "a shared link is drawn once, and later chains branch off from it" {
@@ -82,6 +112,6 @@ test "two words that fork in one column have different lanes" {
   chains = ["b c", "d e", "b f", "d g"].map(
     it => [Link.between("a", it[..1]), Link.between(it[..1], it[2..])].list()
   )
-  tree = lay_out(chains)
-  expect [0, 1].map(row => tree.lane(Cell { column: 0, row })) == [2.0 / 3.0, 1.0 / 3.0]
+  [words, parts] = lay_out(chains).measure() else panic("the chains have two links")
+  expect [words.lane(0), words.lane(1), parts.start].map(x => x - words.end) == [24, 12, 36]
 }
