@@ -1,8 +1,10 @@
-// What the cartoonist has decided: the links that she has struck out or added, and the scenes that
-// she has set aside. Only the functions here can change it, and only `restore` lifts a strike.
+// What the cartoonist has decided: the links that she has struck out or added, the scenes that she
+// has set aside, and her pins. Only the functions here can change it, and only `restore` lifts a
+// strike.
 import json { Json }
 import time { Date }
 import ./merging { are_rests_merged, are_words_merged, has_word, is_kept, merged_own, merged_rests }
+import ./shortlist { PinChange, Shortlist }
 import ./web { Link, Web }
 
 // Why a scene is set aside, and for how many days, counting the day itself.
@@ -19,6 +21,7 @@ pub type Notebook {
   pub readonly rests: Map<Text, Rest> = Map(),
   // The words that she has linked each subject to.
   pub readonly own: Map<Text, List<Text>> = Map(),
+  pub readonly shortlist: Shortlist = Shortlist(),
 }
 
 pub Notebook is Json
@@ -30,6 +33,7 @@ pub type Change =
   | bring_back(scene: Text)
   | associate(subject: Text, words: List<Text>)
   | dissociate(subject: Text, words: List<Text>)
+  | shortlist(PinChange)
 
 pub fn Notebook.new() -> Notebook { Notebook {} }
 
@@ -58,14 +62,25 @@ pub fn Notebook.apply(edit self, change: Change) {
     }
   }
 
+  // A change to her pins touches nothing else, and no other change touches them.
+  claim if change is :shortlist(_) {
+    identical(@without_pins(), (old self).without_pins())
+  } else {
+    identical(@shortlist, old @shortlist)
+  }
+
   match change {
     :strike(link) => @strike(link)
     :set_aside(scene, reason, today) => @set_aside(scene, reason, today)
     :bring_back(scene) => @bring_back(scene)
     :associate(subject, words) => @associate(subject, words)
     :dissociate(subject, words) => @dissociate(subject, words)
+    :shortlist(pin_change) => @shortlist.apply(pin_change)
   }
 }
+
+// All that a search or a pin's chains may depend on.
+pub fn Notebook.without_pins(self) -> Notebook { Notebook { ..self, shortlist: Shortlist() } }
 
 pub fn Notebook.has_struck(self, link: Link) -> Bool { @struck.any(it => it.matches(link)) }
 
@@ -202,6 +217,7 @@ pub fn Notebook.merged(self, base: Notebook, theirs: Notebook) -> Notebook {
 
   claim are_rests_merged(base.rests, @rests, theirs.rests, result.rests)
   claim are_words_merged(base.own, @own, theirs.own, result.own)
+  claim result.shortlist == @shortlist.merged(base.shortlist, theirs.shortlist)
 
   kept = theirs.struck.filter(link => @has_struck(link) or not base.has_struck(link))
   added = @struck.filter(link => not base.has_struck(link) and not theirs.has_struck(link))
@@ -209,6 +225,7 @@ pub fn Notebook.merged(self, base: Notebook, theirs: Notebook) -> Notebook {
     struck: kept + added,
     rests: merged_rests(base.rests, @rests, theirs.rests),
     own: merged_own(base.own, @own, theirs.own),
+    shortlist: @shortlist.merged(base.shortlist, theirs.shortlist),
   }
 }
 

@@ -64,3 +64,13 @@ test "if two tabs set one scene aside, merging keeps the longer rest" {
   drawn.set_aside("ark", :drawn, day("2027-01-08"))
   expect passed.merged(Notebook(), drawn) == drawn and drawn.merged(Notebook(), passed) == drawn
 }
+
+test "a notebook from before there were pins loses nothing" {
+  text = `{"struck":[{"from":{"word":"budget"},"to":{"word":"deficit"}}],`
+    + `"rests":{"ark":{"reason":"drawn","since":"2027-01-08"}},"own":{"gates":["charity"]}}`
+  var expected = Notebook()
+  expected.strike(Link.between("budget", "deficit"))
+  expected.set_aside("ark", :drawn, day("2027-01-08"))
+  expected.associate("gates", ["charity"])
+  expect json.try_decode<Notebook>(text) == expected
+}
