@@ -125,6 +125,8 @@ p { margin: 0 }
 
   .picture { cursor: zoom-in }
   .open { margin-left: auto }
+  .heading { display: flex; align-items: start; justify-content: space-between; gap: 0.6rem }
+  .heading button { flex: none; min-width: 5.4rem }
   h3 { font-size: 1.3rem; line-height: 1.2 }
   footer { display: flex; flex-wrap: wrap; gap: 0.2rem; margin-top: auto; padding-top: 0.6rem; border-top: 1px solid var(--rule) }
 }

@@ -11,6 +11,7 @@ import ./notebook { Notebook }
 import ./notebook_view { NotebookView }
 import ./results { Results }
 import ./search { Brief }
+import ./shortlist { Shortlist }
 import ./subjects { Subject }
 import ./web { Link }
 
@@ -30,9 +31,11 @@ claim before desk.undo_strike(link) {
   desk.save(:strike(link)) returned _ and toasts.show_with_button(_, "Undo") returned true
 }
 
-// Every search is of all the catalog's scenes, by its links and her own and no others.
+// Every search is of all the catalog's scenes, by its links and her own and no others. It
+// isn't told of her pins.
 claim before search.find(web, scenes, notebook, _, _) {
   scenes == catalog.scenes
+    and identical(notebook.shortlist, Shortlist())
     and identical(web.general, catalog.web.general)
     and (every link: Link {
       web.links.has(link) == (catalog.web.links.has(link) or notebook.has_linked(link))

@@ -6,6 +6,7 @@ import widgets/toasts
 import ./card { SetAside }
 import ./casting { Casting }
 import ./chain_view { BothChains }
+import ./pin_button { PinButton, PinMark }
 import ./search { Brief, Metaphor }
 import ./sketch { LabeledSketch }
 import ./wording { casting_name, casting_length, notes }
@@ -62,6 +63,7 @@ pub view Board(brief: Brief, metaphor: Metaphor, on.close) {
                 " and "
                 <b class="second">{way.second.part.name}</b>
               </span>
+              <PinMark brief={brief} scene={@scene} casting={way}/>
               <small>{casting_length(way)}</small>
             </label>
           }
@@ -70,7 +72,8 @@ pub view Board(brief: Brief, metaphor: Metaphor, on.close) {
     </div>
     <footer>
       <SetAside scene={@scene} reason={:drawn}/>
-      <button class="end" on.click={copy_notes(notes(brief, @scene, @casting))}>
+      <PinButton class="end" brief={brief} scene={@scene} casting={@casting}/>
+      <button on.click={copy_notes(notes(brief, @scene, @casting))}>
         <Icon name={icons.clipboard}/>"Copy notes"
       </button>
       <button class="primary" on.click={Window.print()}>

@@ -2,6 +2,7 @@ import icons { Icon }
 import ./chain_view { BothChains }
 import ./desk
 import ./notebook { Reason }
+import ./pin_button { PinButton }
 import ./scenes { Scene }
 import ./search { Brief, Metaphor }
 import ./sketch { LabeledSketch }
@@ -17,7 +18,10 @@ pub view Card(rank: Int, brief: Brief, metaphor: Metaphor, on.open) {
     </div>
     <header>
       <p class="facts">"No. {rank} · {@scene.kind.label} · {casting_length(metaphor.best())}"</p>
-      <h3>{@scene.title}</h3>
+      <div class="heading">
+        <h3>{@scene.title}</h3>
+        <PinButton class="small" brief={brief} scene={@scene} casting={metaphor.best()}/>
+      </div>
       <p class="gist">{@scene.gist}</p>
     </header>
     <BothChains brief={brief} casting={metaphor.best()}/>

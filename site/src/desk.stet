@@ -4,16 +4,19 @@ import locale
 import storage
 import time { Date }
 import widgets/toasts
-import ./catalog { catalog }
+import ./catalog { catalog, scene_title }
 import ./notebook { Change, Notebook, Reason, Rest }
+import ./pins { Pin }
 import ./removal { Removal }
 import ./scenes { Scene }
 import ./search { Brief, Metaphor }
+import ./shortlist { Entries }
 import ./subjects { Vocabulary }
 import ./web { Link }
-import ./wording { removal_notice, strike_notice }
+import ./wording { removal_notice, strike_notice, unpin_notice }
 
 const slot_key = "notebook"
+const unsaved_notice = "This couldn't be saved, and may be lost when you leave."
 
 // The last few strikes have to outlast a browser that crashes, which they might not in `:local`.
 live saved = storage.slot(slot_key, Notebook(), area: :unsent, shows_notice: false)
@@ -33,9 +36,13 @@ pub live is_unsaved = @saved.has_failed
 pub var today = local_today()
 pub live resting = @notebook.resting(@today)
 pub live note_count = @notebook.struck.size + @resting.size + @notebook.own.size
+pub live shortlist = @notebook.shortlist
+
+// Searches are given this, so her pins can't sway them, and a change to a pin doesn't redo them.
+live rulings = @notebook.without_pins()
 
 // The catalog's links and words, together with her own.
-live whole_web = @notebook.added_to(catalog.web)
+live whole_web = @rulings.added_to(catalog.web)
 
 live own_subjects = @notebook.own.keys().filter(it => not catalog.vocabulary.words.has(it))
 
@@ -57,7 +64,7 @@ task follow_the_date {
 
 pub fn metaphors_for(brief: Brief) -> List<Metaphor> {
   if brief.first == brief.second { return [] }
-  search.find(@whole_web, catalog.scenes, @notebook, brief, @today)
+  search.find(@whole_web, catalog.scenes, @rulings, brief, @today)
 }
 
 // Every change but `restore` has to come through here, as the claims in app.stet make sure. It
@@ -133,14 +140,27 @@ fn remove_links(subject: Str, words: [Text]) -> Removal {
   removal
 }
 
-type Undo = restore(Link) | rest_as_before(Text, Rest?) | put_back(Removal)
+// `lead` is the subject that's in the first field.
+pub fn pin(chosen: Pin, lead: Str) {
+  save(:shortlist(:pin(chosen, lead, Clock.now().ms())))
+  if @is_unsaved {
+    toasts.show("Pinned “{scene_title(chosen.scene)}”. {unsaved_notice}", kind: :warning)
+  }
+}
+
+pub fn unpin(pins: [Pin]) {
+  removed = save(:shortlist(:unpin(pins))).shortlist.entries_of(pins)
+  offer_undo(unpin_notice(pins), :pin_again(removed))
+}
+
+type Undo = restore(Link) | rest_as_before(Text, Rest?) | put_back(Removal) | pin_again(Entries)
 
 // Only the latest change has a toast, so that a run of them doesn't bury the results.
 action offer_undo(notice: Text, undo: Undo) {
   restart if running
 
   (text, kind) = if @is_unsaved {
-    ("{notice} This couldn't be saved, and may be lost when you leave.", toasts.Kind.warning)
+    ("{notice} {unsaved_notice}", toasts.Kind.warning)
   } else {
     (notice, toasts.Kind.info)
   }
@@ -156,6 +176,7 @@ action offer_undo(notice: Text, undo: Undo) {
       if earlier is some(rest) { save(:set_aside(scene, rest.reason, rest.since)) }
     }
     :put_back(removal) => save(:associate(removal.subject, removal.words))
+    :pin_again(entries) => save(:shortlist(:put_back(entries)))
   }
 }
 

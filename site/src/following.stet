@@ -96,7 +96,7 @@ spec fn is_cut_off(web: Web, notebook: Notebook, scene: Scene?, seat: Seat) -> B
 }
 
 // A pin may name a scene or a part that has since left the catalog, and nothing reaches that.
-fn role_in(scene: Scene?, seat: Seat, found: Chains) -> Role? {
+fn role_in(scene: read Scene?, seat: Seat, found: Chains) -> Role? {
   known = try scene
   part = try known.parts.first_where(it => it.name == seat.part)
   Role { part, chain: try found.get(known.stop(part)) }

@@ -1,6 +1,7 @@
 // The best results at a glance: scenes down the middle, and a tree of chains from each subject.
 import ./chain_view { StopName, StrikeButton }
 import ./map_layout { Branch, Column, Tree, lay_out }
+import ./pin_button { PinMark }
 import ./search { Brief, Metaphor }
 import ./sketch { PlainSketch }
 
@@ -54,6 +55,7 @@ pub view MapView(brief: Brief, metaphors: [Metaphor], on.open: Text) {
                 second={metaphor.best().second.part.name}
               />
               <span>{metaphor.scene.title}</span>
+              <PinMark brief={brief} scene={metaphor.scene} casting={metaphor.best()}/>
             </button>
           </li>
         }

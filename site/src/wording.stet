@@ -4,6 +4,7 @@ import time { Date }
 import ./casting { Casting, Role }
 import ./catalog { catalog, scene_title }
 import ./notebook { Rest }
+import ./pins { Pin }
 import ./removal { Removal }
 import ./scenes { Scene }
 import ./search { Brief }
@@ -54,6 +55,11 @@ pub fn strike_notice(link: Link, lost: Int) -> Text {
 
 pub fn removal_notice(removal: Removal) -> Text {
   "Removed {removal.subject} – {removal.words.join(", ")}."
+}
+
+pub fn unpin_notice(pins: [Pin]) -> Text {
+  [pin] = pins else return "Unpinned {pins.size} roughs."
+  "Unpinned “{scene_title(pin.scene)}”."
 }
 
 pub fn rest_status(rest: Rest, today: Date) -> Text {
