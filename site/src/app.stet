@@ -12,8 +12,10 @@ import ./notebook_view { NotebookView }
 import ./results { Results }
 import ./search { Brief }
 import ./shortlist { Shortlist }
+import ./shortlist_view { ShortlistView }
 import ./subjects { Subject }
 import ./web { Link }
+import ./following
 
 // The notebook is only stored by `desk.save`, whose changes keep every strike, by `desk.restore`,
 // and by `desk.catch_up`, which merges two tabs' changes. Nor can other code call `Notebook()` for
@@ -42,11 +44,21 @@ claim before search.find(web, scenes, notebook, _, _) {
     })
 }
 
-table Tab  | label: Str {
-  sketches | "Sketches"
-  map      | "Map"
-  catalog  | "Catalog"
-  notebook | "Notebook"
+// Her pins' chains are found in that web too.
+claim before following.follow(web, scenes, notebook, _, _, _, _) {
+  scenes == catalog.scenes
+    and identical(web.general, catalog.web.general)
+    and (every link: Link {
+      web.links.has(link) == (catalog.web.links.has(link) or notebook.has_linked(link))
+    })
+}
+
+table Tab   | label: Str {
+  sketches  | "Sketches"
+  map       | "Map"
+  shortlist | "Shortlist"
+  catalog   | "Catalog"
+  notebook  | "Notebook"
 }
 
 // How far a chain may go.
@@ -132,6 +144,9 @@ view Page(
         >
           view label(choice) {
             {choice.label}
+            if choice == :shortlist and desk.shortlist.entries.size > 0 {
+              <span class="badge">{desk.shortlist.entries.size}</span>
+            }
             if choice == :notebook and desk.note_count > 0 {
               <span class="badge">{desk.note_count}</span>
             }
@@ -152,6 +167,7 @@ view Page(
             metaphors={@metaphors}
             on.open={@open_scene = value}
           />
+          :shortlist => <ShortlistView/>
           :catalog => <CatalogView/>
           :notebook => <NotebookView/>
         }

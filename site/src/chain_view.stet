@@ -14,7 +14,14 @@ pub view BothChains(brief: Brief, casting: Casting) {
   </div>
 }
 
-view Chain(brief: Brief, subject: Str, role: Role, ...ol) {
+pub view PinChains(first: Str, second: Str, casting: Casting) {
+  <div class="chains">
+    <Chain class="first" brief={none} subject={first} role={casting.first}/>
+    <Chain class="second" brief={none} subject={second} role={casting.second}/>
+  </div>
+}
+
+view Chain(brief: Brief?, subject: Str, role: Role, ...ol) {
   <ol class="chain" aria-label="From {subject} to the {role.part.name}" ...>
     <li><span class="stop subject">{subject}</span></li>
     for link in role.chain key link {
@@ -32,7 +39,7 @@ pub view StopName(stop: Stop) {
 }
 
 // The line between two stops is the button that strikes it out.
-pub view StrikeButton(brief: Brief, link: Link) {
+pub view StrikeButton(brief: Brief?, link: Link) {
   <button
     type="button"
     class="plain strike"

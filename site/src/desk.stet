@@ -5,6 +5,7 @@ import storage
 import time { Date }
 import widgets/toasts
 import ./catalog { catalog, scene_title }
+import ./following { Standing }
 import ./notebook { Change, Notebook, Reason, Rest }
 import ./pins { Pin }
 import ./removal { Removal }
@@ -67,6 +68,10 @@ pub fn metaphors_for(brief: Brief) -> List<Metaphor> {
   search.find(@whole_web, catalog.scenes, @rulings, brief, @today)
 }
 
+pub fn standings_of(first: Text, second: Text, pins: [Pin]) -> List<Standing> {
+  following.follow(@whole_web, catalog.scenes, @rulings, first, second, pins, @today)
+}
+
 // Every change but `restore` has to come through here, as the claims in app.stet make sure. It
 // returns the notebook that it changed, which may be newer than the one that she was shown.
 fn save(change: Change) -> ignorable Notebook {
@@ -97,10 +102,11 @@ fn stored_text() -> Text? { Storage.get(:unsent, slot_key) }
 
 fn notebook_in(text: Text?) -> Notebook? { json.try_decode<Notebook>(try text) }
 
-pub fn strike(link: Link, brief: Brief) {
-  before = metaphors_for(brief).size
+// `brief` is the search whose results show the link. There's none for a link on a pin.
+pub fn strike(link: Link, brief: Brief?) {
+  before = brief.map(it => metaphors_for(it).size) else 0
   save(:strike(link))
-  offer_undo(strike_notice(link, before - metaphors_for(brief).size), :restore(link))
+  offer_undo(strike_notice(link, brief.map(it => before - metaphors_for(it).size)), :restore(link))
 }
 
 pub fn restore(link: Link) {

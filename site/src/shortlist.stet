@@ -119,6 +119,14 @@ pub fn Shortlist.pins_of(self, pair: Pair) -> List<Pin> {
   @entries.keys().filter(pin => pin.pair == pair).sorted_by(pin => @entries[pin].turn)
 }
 
+// A pair's subjects, the way round that she had them for the first of its pins.
+pub fn Shortlist.subjects_of(self, pair: Pair) -> (Text, Text) {
+  claim result == (pair.one, pair.other) or result == (pair.other, pair.one)
+
+  is_swapped = @pins_of(pair).first() is some(pin) and @entries[pin].lead == pair.other
+  if is_swapped { (pair.other, pair.one) } else { (pair.one, pair.other) }
+}
+
 // This shortlist and `theirs` both began as `base`, and the result has the changes made to each.
 pub fn Shortlist.merged(self, base: Shortlist, theirs: Shortlist) -> Shortlist {
   claim every pin: Pin {

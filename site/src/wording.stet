@@ -3,8 +3,9 @@ import locale
 import time { Date }
 import ./casting { Casting, Role }
 import ./catalog { catalog, scene_title }
+import ./following { Hold }
 import ./notebook { Rest }
-import ./pins { Pin }
+import ./pins { Pin, Seat }
 import ./removal { Removal }
 import ./scenes { Scene }
 import ./search { Brief }
@@ -19,8 +20,12 @@ pub fn full_link_name(link: Link) -> Text {
 }
 
 pub fn casting_name(brief: Brief, casting: Casting) -> Text {
-  (first, second) = (casting.first.part.name, casting.second.part.name)
-  "{brief.first} as the {first}, and {brief.second} as the {second}"
+  first = Seat { subject: brief.first, part: casting.first.part.name }
+  seats_name(first, Seat { subject: brief.second, part: casting.second.part.name })
+}
+
+pub fn seats_name(first: Seat, second: Seat) -> Text {
+  "{first.subject} as the {first.part}, and {second.subject} as the {second.part}"
 }
 
 // The two things that a casting is ranked by, as in "4 links, 1 very general".
@@ -42,8 +47,9 @@ fn chain_text(subject: Str, role: Role) -> Text {
   "{subject} → {role.chain.map(link => link.to.label()).join(" → ")}"
 }
 
-// What a strike did, from the number of scenes that it ruled out.
-pub fn strike_notice(link: Link, lost: Int) -> Text {
+// What a strike did, from the number of scenes that it ruled out of a search, if it was made on one.
+pub fn strike_notice(link: Link, scenes_lost: Int?) -> Text {
+  lost = scenes_lost else return "Struck out {full_link_name(link)}."
   effect = if lost == 0 {
     "No scene depended on it alone"
   } else {
@@ -69,4 +75,10 @@ pub fn rest_status(rest: Rest, today: Date) -> Text {
     :drawn => "Marked drawn {locale.date(rest.since, :month_and_day)}, {back}"
     :passed => "Passed over, {back}"
   }
+}
+
+pub fn hold_reasons(hold: Hold, today: Date) -> List<Text> {
+  var reasons = hold.unreached.map(it => "{it.subject} no longer reaches the {it.part}.")
+  if hold.rest is some(rest) { reasons.push("{rest_status(rest, today)}.") }
+  reasons
 }

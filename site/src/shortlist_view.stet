@@ -1,0 +1,86 @@
+// All her pins, by pair of subjects.
+import icons { Icon }
+import ./card { SetAside }
+import ./catalog { scene_title }
+import ./chain_view { PinChains }
+import ./desk
+import ./pins { Pair }
+import ./rough { Rough }
+import ./sketch { PlainSketch }
+import ./wording { hold_reasons, seats_name }
+
+pub view ShortlistView() {
+  live pairs = desk.shortlist.pairs()
+
+  <div class="shortlist" tabindex="-1">
+    for pair in @pairs key pair { <PairPins pair={pair}/> }
+    if @pairs.is_empty() {
+      <div class="no-results">
+        <h2>"Nothing is pinned yet"</h2>
+        <p>"Press Pin on a card or an open sketch, and that rough will wait for you here."</p>
+      </div>
+    }
+  </div>
+}
+
+view PairPins(pair: Pair) {
+  live pins = desk.shortlist.pins_of(pair)
+  live subjects = desk.shortlist.subjects_of(pair)
+  live name = "{@subjects.0} and {@subjects.1}"
+  live standings = desk.standings_of(@subjects.0, @subjects.1, @pins)
+  live roughs = rough.roughs_of(@subjects.0, @subjects.1, @pins, @standings)
+  live ready = @roughs.filter(it => it.standing is :ready(_))
+
+  <section class="pair" aria-label={@name} tabindex="-1">
+    <header>
+      <h2><b class="first">{@subjects.0}</b> " and " <b class="second">{@subjects.1}</b></h2>
+      <button class="ghost small" aria-label="Unpin all for {@name}" on.click={desk.unpin(@pins)}>
+        <Icon name={icons.pin_off}/>"Unpin all"
+      </button>
+    </header>
+    <div class="cards">
+      for each_rough in @roughs {
+        <PinCard rough={each_rough} place={@ready.find_where(it => it.pin == each_rough.pin)}/>
+      }
+    </div>
+  </section>
+}
+
+// `place` is its position among the pair's pins that aren't on hold.
+view PinCard(rough: Rough, place: Int?) {
+  live title = scene_title(rough.pin.scene)
+  live cast = seats_name(rough.first, rough.second)
+
+  <article class="metaphor pin" class.held={place is none} aria-label={@title} tabindex="-1">
+    if rough.scene() is some(scene) {
+      <PlainSketch scene={scene} first={rough.first.part} second={rough.second.part}/>
+    }
+    <header>
+      <p class="facts">
+        if place is some(at) { "Rough {at + 1}" } else { "On hold" }
+      </p>
+      <h3>{@title}</h3>
+      <p class="gist">{@cast}</p>
+    </header>
+    match rough.standing {
+      :ready(casting) => <PinChains
+        first={rough.first.subject}
+        second={rough.second.subject}
+        casting={casting}
+      />
+      :on_hold(hold) => <div class="hold">
+        for reason in hold_reasons(hold, desk.today) { <p>{reason}</p> }
+      </div>
+    }
+    <footer>
+      if rough.scene() is some(scene) { <SetAside scene={scene} reason={:drawn}/> }
+      <button
+        class="ghost small unpin"
+        aria-label="Unpin {@title}, with {@cast}"
+        on.click={desk.unpin([rough.pin])}
+      >
+        <Icon name={icons.pin_off}/>"Unpin"
+      </button>
+    </footer>
+  </article>
+}
