@@ -108,3 +108,27 @@ fn merged_words(base: [Text], mine: [Text], theirs: [Text]) -> List<Text> {
   theirs.filter(word => mine.has(word) or not base.has(word))
     + mine.filter(word => not base.has(word) and not theirs.has(word))
 }
+
+// A tab catches up before each change that it makes. So if both have changed something, the other
+// tab's change is the later one.
+pub fn later<T: Equal + Copy>(base: T, mine: T, theirs: T) -> T {
+  if theirs == base { mine } else { theirs }
+}
+
+// A map of those of the keys that have a value.
+pub fn gathered<K: Key + Copy, V: Equal + Copy>(keys: [K], value_of: pure fn(K) -> V?) -> Map<K, V> {
+  claim every key: K {
+    result.get(key) == if keys.has(key) { value_of(key) } else { none }
+  }
+
+  var all = Map<K, V>()
+  for at, key in keys {
+    invariant every other: K {
+      all.get(other) == if keys[..at].has(other) { value_of(other) } else { none }
+    }
+
+    if value_of(key) is some(value) { all[key] = value }
+  }
+
+  all
+}

@@ -1,11 +1,13 @@
 // Her pins, which are part of the notebook. Only the functions here can change them.
 import json { Json }
+import ./merging { gathered, later }
 import ./pins { Pair, Pin }
+import ./words { Spot, Words }
 
 // `turn` gives a pin its place among the others. It's the time of pinning in milliseconds, so that
 // two tabs agree on the order, or later if the clock has been put back. `lead` is the subject that
 // was in the first field.
-pub data Entry { turn: Int, lead: Text }
+pub data Entry { turn: Int, lead: Text, words: Words = Words {} }
 
 pub type Entries = Map<Pin, Entry>
 
@@ -18,7 +20,11 @@ pub type Shortlist {
 
 pub Shortlist is Json
 
-pub type PinChange = pin(Pin, lead: Text, now: Int) | unpin(List<Pin>) | put_back(Entries)
+pub type PinChange =
+  | pin(Pin, lead: Text, now: Int)
+  | unpin(List<Pin>)
+  | put_back(Entries)
+  | write(Pin, Spot, Text)
 
 pub fn Shortlist.new() -> Shortlist { Shortlist {} }
 
@@ -29,6 +35,15 @@ pub fn Shortlist.apply(edit self, change: PinChange) {
       :pin(named, _, _) => (old @entries).has(pin) or named == pin
       :unpin(named) => (old @entries).has(pin) and not named.has(pin)
       :put_back(named) => (old @entries).has(pin) or named.has(pin)
+      :write(_, _, _) => (old @entries).has(pin)
+    }
+  }
+
+  // While a pin stays, what she has written on it only changes where she writes over it.
+  claim every pin: Pin, spot: Spot {
+    if @entries.has(pin) and not (old self).words_on(pin).at(spot).is_empty() {
+      @words_on(pin).at(spot) == (old self).words_on(pin).at(spot)
+        or (change is :write(named, place, _) and named == pin and place == spot)
     }
   }
 
@@ -36,7 +51,30 @@ pub fn Shortlist.apply(edit self, change: PinChange) {
     :pin(pin, lead, now) => @pin(pin, lead, now)
     :unpin(pins) => @unpin(pins)
     :put_back(entries) => @put_back(entries)
+    :write(pin, spot, text) => @write(pin, spot, text)
   }
+}
+
+pub fn Shortlist.words_on(self, pin: Pin) -> Words { @entries.get(pin)?.words else Words {} }
+
+// Another tab may have just unpinned it, and then there's nothing to write on.
+fn Shortlist.write(edit self, pin: Pin, spot: Spot, text: Str) {
+  claim if @entries.has(pin) and text.char_count() <= spot.limit() {
+    @words_on(pin).at(spot) == text
+  }
+
+  claim every other: Spot {
+    other == spot or @words_on(pin).at(other) == (old self).words_on(pin).at(other)
+  }
+
+  claim @entries.get(pin)?.turn == (old @entries).get(pin)?.turn
+  claim every other: Pin {
+    other == pin or @entries.get(other) == (old @entries).get(other)
+  }
+
+  claim identical(@last_turns, old @last_turns)
+
+  if edit @entries.get(pin) is some(entry) { entry.words.write(spot, text) }
 }
 
 fn Shortlist.last_turn(self, pair: Pair) -> Int { @last_turns.get(pair) else 0 }
@@ -87,15 +125,33 @@ pub fn Shortlist.entries_of(self, pins: [Pin]) -> Entries {
   @entries.filter((pin, _) => pins.has(pin))
 }
 
-// A pin that she has made again since goes back to its old place too.
+// A pin that she has made again since goes back to its old place too, and gets its old words
+// wherever she hasn't written new ones.
 fn Shortlist.put_back(edit self, removed: Entries) {
   claim every pin: Pin {
-    @entries.get(pin) == if removed.has(pin) { removed.get(pin) } else { (old @entries).get(pin) }
+    if removed.get(pin) is some(entry) {
+      @entries.get(pin) == restored(entry, (old self).words_on(pin))
+    } else {
+      @entries.get(pin) == (old @entries).get(pin)
+    }
   }
 
   claim identical(@last_turns, old @last_turns)
 
-  for pin, entry in removed { @entries[pin] = entry }
+  @entries = gathered(@entries.keys() + removed.keys(), pin => {
+    entry = removed.get(pin) else return @entries.get(pin)
+    restored(entry, @words_on(pin))
+  })
+}
+
+fn restored(entry: Entry, newer: Words) -> Entry {
+  claim result.turn == entry.turn and result.lead == entry.lead
+  claim every spot: Spot {
+    result.words.at(spot)
+      == if newer.at(spot).is_empty() { entry.words.at(spot) } else { newer.at(spot) }
+  }
+
+  Entry { ..entry, words: entry.words.merged(Words {}, newer) }
 }
 
 // The pairs that have pins. The one that she last pinned for is first.
@@ -129,9 +185,27 @@ pub fn Shortlist.subjects_of(self, pair: Pair) -> (Text, Text) {
 
 // This shortlist and `theirs` both began as `base`, and the result has the changes made to each.
 pub fn Shortlist.merged(self, base: Shortlist, theirs: Shortlist) -> Shortlist {
+  // A pin that either tab has made is kept, and one only goes if a tab has unpinned it.
   claim every pin: Pin {
-    result.entries.get(pin)
-      == later(base.entries.get(pin), @entries.get(pin), theirs.entries.get(pin))
+    result.entries.has(pin)
+      == (later(base.entries.get(pin), @entries.get(pin), theirs.entries.get(pin)) is not none)
+  }
+
+  // A pin that both have keeps what each has written on it.
+  claim every pin: Pin, spot: Spot {
+    if @entries.has(pin) and theirs.entries.has(pin) {
+      result.words_on(pin).at(spot) == later(
+        base.words_on(pin).at(spot),
+        @words_on(pin).at(spot),
+        theirs.words_on(pin).at(spot),
+      )
+    }
+  }
+
+  // One that's only in one tab keeps its place and its words.
+  claim every pin, entry in result.entries {
+    (theirs.entries.has(pin) or @entries.get(pin) == entry)
+      and (@entries.has(pin) or theirs.entries.get(pin) == entry)
   }
 
   claim every pair: Pair {
@@ -140,7 +214,7 @@ pub fn Shortlist.merged(self, base: Shortlist, theirs: Shortlist) -> Shortlist {
 
   Shortlist {
     entries: gathered(@entries.keys() + theirs.entries.keys(), pin => {
-      later(base.entries.get(pin), @entries.get(pin), theirs.entries.get(pin))
+      merged_entry(base.entries.get(pin), @entries.get(pin), theirs.entries.get(pin))
     }),
     last_turns: gathered(@last_turns.keys() + theirs.last_turns.keys(), pair => {
       some(max(@last_turn(pair), theirs.last_turn(pair)))
@@ -148,25 +222,9 @@ pub fn Shortlist.merged(self, base: Shortlist, theirs: Shortlist) -> Shortlist {
   }
 }
 
-// A tab catches up before each change that it makes. So if both have changed something, the other
-// tab's change is the later one.
-fn later<T: Equal + Copy>(base: T, mine: T, theirs: T) -> T {
-  if theirs == base { mine } else { theirs }
-}
-
-fn gathered<K: Key + Copy, V: Equal + Copy>(keys: [K], value_of: pure fn(K) -> V?) -> Map<K, V> {
-  claim every key: K {
-    result.get(key) == if keys.has(key) { value_of(key) } else { none }
-  }
-
-  var all = Map<K, V>()
-  for at, key in keys {
-    invariant every other: K {
-      all.get(other) == if keys[..at].has(other) { value_of(other) } else { none }
-    }
-
-    if value_of(key) is some(value) { all[key] = value }
-  }
-
-  all
+fn merged_entry(base: read Entry?, mine: read Entry?, theirs: read Entry?) -> Entry? {
+  one = mine else return if theirs == base { none } else { theirs }
+  other = theirs else return if base is none { one } else { none }
+  placed = if base?.turn == other.turn { one } else { other }
+  Entry { ..placed, words: one.words.merged(base?.words else Words {}, other.words) }
 }

@@ -48,3 +48,54 @@ test "merging keeps what each tab has pinned and unpinned, in the order that she
   expect listed(mine.merged(base, theirs)) == [boat, ark, eggs]
   expect listed(theirs.merged(base, mine)) == [boat, ark, eggs]
 }
+
+fn written(take start: Shortlist, texts: [(Spot, Str)]) -> Shortlist {
+  var shortlist = start
+  for (spot, text) in texts { shortlist.apply(:write(boat, spot, text)) }
+  shortlist
+}
+
+const spots: List<Spot> = [:label("left"), :label("right"), :caption]
+
+fn on_boat(shortlist: Shortlist) -> List<Text> {
+  spots.map(spot => shortlist.words_on(boat).at(spot))
+}
+
+test "her words are kept as typed, on that pin alone, and pinning it again leaves them" {
+  shortlist = written(with_pins(Shortlist(), [boat, dike]), [(spots[0], " The  MAYOR ")])
+  expect on_boat(with_pins(shortlist, [boat])) == [" The  MAYOR ", "", ""]
+  expect shortlist.words_on(dike) == Words {}
+  expect written(Shortlist(), [(spots[0], "Unpinned")]) == Shortlist()
+}
+
+test "if she has pinned it again, Undo brings back the words that she hasn't written over" {
+  var shortlist = written(with_pins(Shortlist(), [boat]), [(spots[0], "Old"), (spots[2], "Old")])
+  removed = shortlist.entries_of([boat])
+  shortlist.apply(:unpin([boat]))
+  shortlist = written(with_pins(shortlist, [boat]), [(spots[0], "New")])
+  shortlist.apply(:put_back(removed))
+  expect on_boat(shortlist) == ["New", "", "Old"]
+}
+
+test "merging keeps what each tab has written or cleared on one pin, and the later of two" {
+  base = written(with_pins(Shortlist(), [boat]), [(spots[0], "Base"), (spots[1], "Base")])
+  mine = written(base, [(spots[0], ""), (spots[2], "Mine")])
+  theirs = written(base, [(spots[1], "Theirs")])
+  expect on_boat(mine.merged(base, theirs)) == ["", "Theirs", "Mine"]
+  expect on_boat(mine.merged(base, written(base, [(spots[2], "Later")]))) == ["", "Base", "Later"]
+}
+
+test "if both tabs have made the same pin, it's there once, with her words" {
+  mine = written(with_pins(Shortlist(), [boat]), [(spots[2], "Mine")])
+  both = mine.merged(Shortlist(), with_pins(Shortlist(), [boat], now: 2000))
+  expect listed(both) == [boat] and on_boat(both) == ["", "", "Mine"]
+}
+
+test "if one tab unpins what the other has reworded, the later change stands" {
+  base = with_pins(Shortlist(), [boat])
+  reworded = written(base, [(spots[2], "Caption")])
+  var unpinned = copy base
+  unpinned.apply(:unpin([boat]))
+  expect listed(reworded.merged(base, unpinned)).is_empty()
+  expect on_boat(unpinned.merged(base, reworded)) == ["", "", "Caption"]
+}

@@ -1,0 +1,41 @@
+// What she has written on one pin.
+import ./merging { gathered, later }
+
+pub const label_length = 30
+pub const caption_length = 140
+
+// Where some words go. A label goes on the part that it names.
+pub type Spot = label(part: Text) | caption
+
+pub fn Spot.limit(self) -> Size { if self == :caption { caption_length } else { label_length } }
+
+// A spot that she has left empty has no entry.
+pub data Words { texts: Map<Spot, Text> = Map() }
+
+pub fn Words.at(self, spot: Spot) -> Text { @texts.get(spot) else "" }
+
+pub fn Words.write(edit self, spot: Spot, text: Str) {
+  // The limits are written out, so that a slip in them can't change these claims too.
+  spec most = if spot == :caption { 140 } else { 30 }
+  claim if text.char_count() <= most { @at(spot) == text }
+  claim @at(spot).char_count() <= most
+  claim every other: Spot { other == spot or @at(other) == (old self).at(other) }
+
+  if text.is_empty() {
+    @texts.swap_remove(spot)
+  } else {
+    @texts[spot] = if text.char_count() <= spot.limit() { text } else { text.first_chars(spot.limit()) }
+  }
+}
+
+// These words and `theirs` both began as `base`. Each label and the caption is merged by itself.
+pub fn Words.merged(self, base: Words, theirs: Words) -> Words {
+  claim every spot: Spot { result.at(spot) == later(base.at(spot), @at(spot), theirs.at(spot)) }
+
+  Words {
+    texts: gathered(@texts.keys() + theirs.texts.keys(), spot => {
+      text = later(base.at(spot), @at(spot), theirs.at(spot))
+      if text.is_empty() { none } else { some(text) }
+    }),
+  }
+}
