@@ -103,6 +103,12 @@ p { margin: 0 }
 .toolbar [role="tab"] { font-size: 1rem }
 [role="tabpanel"] { padding: 0 }
 
+@media (max-width: 30rem) {
+  .toolbar [role="tablist"] { flex-wrap: wrap; justify-content: space-between; gap: 0 0.4rem }
+  .toolbar [role="tab"] { gap: 0.15rem; padding-inline: 0; font-size: 0.875rem }
+  .toolbar .badge { padding-inline: 0.25rem }
+}
+
 .reach { display: flex; align-items: center; gap: 0.5rem; color: var(--pencil) }
 .reach select { width: auto }
 

@@ -56,3 +56,6 @@ test "every word is found with its spaces and hyphens swapped or left out" {
 
 expect headlines.all(word => catalog.vocabulary.words.has(word))
 expect Set.of(headlines).size == headlines.size
+
+// A pin's sketch has room for two labels besides the subjects'.
+expect catalog.scenes.all(scene => scene.parts.size <= 4)

@@ -15,6 +15,7 @@ import ./shortlist { Entries }
 import ./subjects { Vocabulary }
 import ./web { Link }
 import ./wording { removal_notice, strike_notice, unpin_notice }
+import ./words { Spot }
 
 const slot_key = "notebook"
 const unsaved_notice = "This couldn't be saved, and may be lost when you leave."
@@ -153,6 +154,8 @@ pub fn pin(chosen: Pin, lead: Str) {
     toasts.show("Pinned “{scene_title(chosen.scene)}”. {unsaved_notice}", kind: :warning)
   }
 }
+
+pub fn write(on_pin: Pin, spot: Spot, text: Str) { save(:shortlist(:write(on_pin, spot, text))) }
 
 pub fn unpin(pins: [Pin]) {
   removed = save(:shortlist(:unpin(pins))).shortlist.entries_of(pins)

@@ -1,18 +1,46 @@
 // A pin as it's shown today.
+import unicode
 import ./catalog { catalog }
 import ./following { Standing }
 import ./pins { Pin, Seat }
 import ./scenes { Scene }
+import ./shortlist { Shortlist }
+import ./words { Spot, Words }
 
-pub data Rough { key pin: Pin, first: Seat, second: Seat, standing: Standing }
+pub data Rough { key pin: Pin, first: Seat, second: Seat, words: Words, standing: Standing }
+
+// `standings` has one for each pin.
+pub fn roughs_of(shortlist: Shortlist, subjects: (Text, Text), pins: [Pin], standings: [Standing]) -> List<Rough> {
+  List.filled_by(pins.size, at => {
+    pin = pins[at]
+    (first, second) = (pin.seat(subjects.0), pin.seat(subjects.1))
+    Rough { pin, first, second, words: shortlist.words_on(pin), standing: standings[at] }
+  })
+}
 
 // This is none if the scene has left the catalog since she pinned it.
 pub fn Rough.scene(self) -> read Scene? { catalog.scenes.first_where(it => it.id == @pin.scene) }
 
-// `standings` has one for each pin.
-pub fn roughs_of(first: Str, second: Str, pins: [Pin], standings: [Standing]) -> List<Rough> {
-  List.filled_by(pins.size, at => {
-    pin = pins[at]
-    Rough { pin, first: pin.seat(first), second: pin.seat(second), standing: standings[at] }
+// The names of the parts that neither subject has.
+pub fn Rough.other_parts(self) -> List<Text> {
+  scene = @scene() else return []
+  scene.parts.map(it => it.name).filter(name => name != @first.part and name != @second.part)
+}
+
+pub data PartLabel { key part: Text, text: Text }
+
+// The two subjects' labels, and then any others that she has written.
+pub fn Rough.labels(self) -> List<PartLabel> {
+  subjects = [@first, @second].map(seat => {
+    PartLabel { part: seat.part, text: @written(:label(seat.part)) else seat.subject }
   })
+
+  subjects + @other_parts().filter_map(part => PartLabel { part, text: try @written(:label(part)) })
+}
+
+pub fn Rough.caption(self) -> Text? { @written(:caption) }
+
+fn Rough.written(self, spot: Spot) -> Text? {
+  text = Text(unicode.trim(@words.at(spot)))
+  if text.is_empty() { none } else { text }
 }

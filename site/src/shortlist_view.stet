@@ -6,7 +6,8 @@ import ./chain_view { PinChains }
 import ./desk
 import ./pins { Pair }
 import ./rough { Rough }
-import ./sketch { PlainSketch }
+import ./sketch { WordedSketch }
+import ./word_fields { WordFields }
 import ./wording { hold_reasons, seats_name }
 
 pub view ShortlistView() {
@@ -28,7 +29,7 @@ view PairPins(pair: Pair) {
   live subjects = desk.shortlist.subjects_of(pair)
   live name = "{@subjects.0} and {@subjects.1}"
   live standings = desk.standings_of(@subjects.0, @subjects.1, @pins)
-  live roughs = rough.roughs_of(@subjects.0, @subjects.1, @pins, @standings)
+  live roughs = rough.roughs_of(desk.shortlist, @subjects, @pins, @standings)
   live ready = @roughs.filter(it => it.standing is :ready(_))
 
   <section class="pair" aria-label={@name} tabindex="-1">
@@ -52,9 +53,7 @@ view PinCard(rough: Rough, place: Int?) {
   live cast = seats_name(rough.first, rough.second)
 
   <article class="metaphor pin" class.held={place is none} aria-label={@title} tabindex="-1">
-    if rough.scene() is some(scene) {
-      <PlainSketch scene={scene} first={rough.first.part} second={rough.second.part}/>
-    }
+    <WordedSketch rough={rough}/>
     <header>
       <p class="facts">
         if place is some(at) { "Rough {at + 1}" } else { "On hold" }
@@ -62,6 +61,7 @@ view PinCard(rough: Rough, place: Int?) {
       <h3>{@title}</h3>
       <p class="gist">{@cast}</p>
     </header>
+    <WordFields rough={rough}/>
     match rough.standing {
       :ready(casting) => <PinChains
         first={rough.first.subject}

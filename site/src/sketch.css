@@ -20,3 +20,10 @@
   text-transform: uppercase;
   dominant-baseline: central;
 }
+
+/* A label that's no subject's points in green, so that its line isn't taken for part of the drawing. */
+.other { --deep: #2f7a3d; --wash: #fffdf7 }
+.worded .label text { text-transform: none; white-space: pre }
+
+figure { display: flex; flex-direction: column; gap: 0.4em; margin: 0 }
+figcaption { margin: 0; color: var(--ink); font: italic 1.05em / 1.25 var(--font-heading); text-align: center; white-space: pre-wrap; overflow-wrap: anywhere }

@@ -1,15 +1,20 @@
 // Draws a scene, with each subject's part washed in its color and labeled.
 import ./casting { Casting }
 import ./drawings { Shape, backdrop, shapes_of }
+import ./lettering { lines_of, text_width }
+import ./rough { PartLabel, Rough }
 import ./scenes { Part, Scene }
 import ./search { Brief }
-import ./wording { casting_name }
+import ./wording { casting_name, labels_name }
 
 // The labels sit in a band above the drawing, one in each half, so they can never overlap.
 const left_label_x = 82
 const right_label_x = 238
 const label_y = -20
 const widest_label = 140.0
+
+// A pin's other labels have a band below. That's room for two, and no scene has more parts to spare.
+const lower_label_y = 221
 
 pub view LabeledSketch(scene: Scene, brief: Brief, casting: Casting) {
   (first, second) = (casting.first.part, casting.second.part)
@@ -29,6 +34,44 @@ pub view LabeledSketch(scene: Scene, brief: Brief, casting: Casting) {
     <Label class="first" text={brief.first} x={first_x} part={first}/>
     <Label class="second" text={brief.second} x={second_x} part={second}/>
   </svg>
+}
+
+// A pin's sketch with her labels, and her caption under it.
+pub view WordedSketch(rough: Rough) {
+  scene = rough.scene() else return
+  labels = rough.labels()
+
+  <figure>
+    <svg
+      class="sketch worded"
+      viewBox="0 -42 320 {if labels.size > 2 { 284 } else { 242 }}"
+      role="img"
+      aria-label="Sketch with {labels_name(labels)}"
+    >
+      // Some drawings run off their sheet, and this keeps them out of the band below.
+      <svg y="-42" width="320" height="242" viewBox="0 -42 320 242">
+        <Drawing scene={scene} first={rough.first.part} second={rough.second.part}/>
+      </svg>
+      for at, label in labels {
+        part = scene.parts.first_where(it => it.name == label.part) else continue
+        band = if at < 2 { labels[..2] } else { labels[2..] }
+        <WordedLabel
+          class={match at { 0 => "first"; 1 => "second"; else => "other" }}
+          lines={lines_of(label.text)}
+          x={if is_leftmost(scene, band, part) { left_label_x } else { right_label_x }}
+          y={if at < 2 { label_y } else { lower_label_y }}
+          part={part}
+        />
+      }
+    </svg>
+    if rough.caption() is some(caption) { <figcaption>{caption}</figcaption> }
+  </figure>
+}
+
+// A label that has its band to itself takes the half that its part is in.
+fn is_leftmost(scene: Scene, band: [PartLabel], part: Part) -> Bool {
+  parts = scene.parts.filter(it => band.any(label => label.part == it.name))
+  if parts.size == 1 { part.x < 160 } else { parts.min_by(it => it.x) == part }
 }
 
 pub view PlainSketch(scene: Scene, first: Str = "", second: Str = "") {
@@ -61,8 +104,7 @@ view Label(text: Str, x: Int, part: Part, ...g) {
   font_size = min(14.0, width / letters * 1.5)
 
   <g class="label" ...>
-    <path d="M{x} {label_y}Q{x} {(label_y + part.y) / 2} {part.x} {part.y}"/>
-    <circle cx={part.x} cy={part.y} r="3"/>
+    <Pointer x={x} y={label_y} part={part}/>
     <rect x={F64(x) - width / 2.0 - 6.0} y={label_y - 12} width={width + 12.0} height="24" rx="2"/>
     <text
       x={x}
@@ -74,4 +116,32 @@ view Label(text: Str, x: Int, part: Part, ...g) {
       {text}
     </text>
   </g>
+}
+
+// Her words keep their own capitals. Each line is held to its guessed width, so it can't overrun.
+view WordedLabel(lines: [Text], x: Int, y: Int, part: Part, ...g) {
+  ems = lines.map(line => text_width(line)).max() else 1.0
+  font_size = min(if lines.size == 1 { 14.0 } else { 12.5 }, widest_label / ems)
+  (width, height) = (ems * font_size + 12.0, if lines.size == 1 { 24 } else { 34 })
+
+  <g class="label" ...>
+    <Pointer x={x} y={y} part={part}/>
+    <rect x={F64(x) - width / 2.0} y={y - height / 2} width={width} height={height} rx="2"/>
+    for at, line in lines key at {
+      <text
+        x={x}
+        y={y + at * 14 - (lines.size - 1) * 7}
+        font-size={font_size}
+        textLength={text_width(line) * font_size}
+        lengthAdjust="spacingAndGlyphs"
+      >
+        {line}
+      </text>
+    }
+  </g>
+}
+
+view Pointer(x: Int, y: Int, part: Part) {
+  <path d="M{x} {y}Q{x} {(y + part.y) / 2} {part.x} {part.y}"/>
+  <circle cx={part.x} cy={part.y} r="3"/>
 }

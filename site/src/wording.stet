@@ -7,6 +7,7 @@ import ./following { Hold }
 import ./notebook { Rest }
 import ./pins { Pin, Seat }
 import ./removal { Removal }
+import ./rough { PartLabel }
 import ./scenes { Scene }
 import ./search { Brief }
 import ./web { Link }
@@ -26,6 +27,10 @@ pub fn casting_name(brief: Brief, casting: Casting) -> Text {
 
 pub fn seats_name(first: Seat, second: Seat) -> Text {
   "{first.subject} as the {first.part}, and {second.subject} as the {second.part}"
+}
+
+pub fn labels_name(labels: [PartLabel]) -> Text {
+  labels.map(it => "the {it.part} labeled “{it.text}”").join(", ")
 }
 
 // The two things that a casting is ranked by, as in "4 links, 1 very general".

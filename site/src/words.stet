@@ -39,3 +39,19 @@ pub fn Words.merged(self, base: Words, theirs: Words) -> Words {
     }),
   }
 }
+
+// What a field holds after an edit. If that's too long, it's what she added that is cut short.
+pub fn fitted(before: Str, typed: Str, limit: Size) -> Text {
+  if typed.char_count() <= limit { return typed }
+  (was, now) = (before.chars.list(), typed.chars.list())
+  var tail = 0
+  while tail < min(was.size, limit) and was[was.size - 1 - tail] == now[now.size - 1 - tail] {
+    tail += 1
+  }
+
+  typed.first_chars(limit - tail) + typed[typed.first_chars(now.size - tail).size..]
+}
+
+expect fitted("", "🌊🌊🌊🌊", 3) == "🌊🌊🌊"
+expect fitted("é!", "é12345!", 4) == "é12!"
+expect fitted("abc", "aXbc", 3) == "abc"

@@ -1,0 +1,166 @@
+import test_tabs { BoundingBox, BrowserTab, css, open_tab, wait }
+import ./app { titles }
+import ./shortlist_view {
+  chain_on_pin, on_pin, open_with_three_pins, pin_cards, press_on_pin, show_shortlist, standings,
+}
+
+with test_tabs
+
+const boat = "Bailing out a leaking boat"
+const dike = "The boy with his finger in the dike"
+const progress = "We're making real progress."
+const her_labels: List<Text> = ["City budget", "flood", "The Mayor"]
+
+pub fn field(number: Int, name: Str) -> Text { on_pin(number, "input[aria-label^='{name}']") }
+
+fn labels(tab: BrowserTab, number: Int) -> List<Text> { tab.texts(on_pin(number, ".label text")) }
+
+// The ticket's third case.
+pub fn open_with_her_words() -> BrowserTab {
+  tab = open_with_three_pins()
+  tab.type(field(1, "Label for the boat"), "City budget")
+  tab.type(field(1, "Label for the bailer"), "The Mayor")
+  tab.type(field(1, "Caption"), progress)
+  tab
+}
+
+fn expect_her_words(tab: BrowserTab) {
+  expect labels(tab, 1) == her_labels and tab.texts(on_pin(1, "figcaption")) == [progress]
+}
+
+test "her words go on that pin alone, and a subject's blank label goes back to the subject" {
+  tab = open_with_her_words()
+  for _ in 0..2 {
+    expect_her_words(tab)
+    expect chain_on_pin(tab, 1, "first") == ["budget", "afloat", "the boat"]
+    expect labels(tab, 3) == ["budget", "flood"] and tab.count(css("figcaption")) == 1
+    tab.reload()
+  }
+
+  tab.click("Sketches")
+  expect tab.texts(css(".metaphor:first-child .label text")) == ["budget", "flood"]
+  expect not tab.is_visible(progress)
+  show_shortlist(tab)
+  blank = each("", " \u{a0} ")
+  tab.type(field(1, "Label for the boat"), blank)
+  expect labels(tab, 1) == ["budget", "flood", "The Mayor"]
+  tab.type(field(1, "Label for the bailer"), blank)
+  expect labels(tab, 1) == ["budget", "flood"]
+}
+
+test "a label takes 30 characters and a caption 140, just as she types them" {
+  tab = open_with_three_pins()
+  typed = " <b>McÉ  & co</b> "
+  tab.type(field(1, "Label for the sea"), typed)
+  tab.paste(field(1, "Label for the leak"), "🌊".repeat(31))
+  tab.type(field(1, "Label for the boat"), "0123456789".repeat(4))
+  tab.paste(field(1, "Caption"), "0123456789".repeat(15))
+  for _ in 0..2 {
+    expect tab.value(field(1, "Label for the sea")) == typed
+    expect tab.value(field(1, "Label for the leak")) == "🌊".repeat(30)
+    expect tab.value(field(1, "Label for the boat")) == "0123456789".repeat(3)
+    expect tab.value(field(1, "Caption")) == "0123456789".repeat(14)
+    tab.reload()
+  }
+}
+
+test "Drawn lately holds every pin of the scene for thirty days, and they keep her words" {
+  tab = open_with_her_words()
+  press_on_pin(tab, 1, "Drawn lately")
+  expect standings(tab) == ["On hold", "Rough 1", "On hold"] and tab.count(css(".chain")) == 2
+  expect tab.texts(on_pin(1, ".hold")) == ["Marked drawn Mar 1, back in 30 days."]
+  expect_her_words(tab)
+  tab.close()
+  wait(24h * 29)
+  later = open_tab("/?tab=shortlist")
+  expect later.texts(css(".hold")) == List.filled(2, Text("Marked drawn Mar 1, back tomorrow."))
+  later.close()
+  wait(24h)
+  back = open_tab("/?tab=shortlist")
+  expect standings(back) == ["Rough 1", "Rough 2", "Rough 3"] and titles(back) == [boat, dike, boat]
+  expect_her_words(back)
+}
+
+test "one Undo brings back a pair's pins and words, and no pin is lost to a failed save" {
+  tab = open_with_her_words()
+  tab.click("Unpin all for budget and flood")
+  expect titles(tab).is_empty() and tab.has_text(css(".shortlist"), "Press Pin on a card")
+  tab.click("Undo")
+  expect titles(tab) == [boat, dike, boat]
+  expect_her_words(tab)
+
+  tab.set_storage_full(true)
+  pin_cards(tab, ["Walking a tightrope"])
+  expect tab.has_text(css(".unsaved"), "couldn't save your notebook")
+  tab.set_storage_full(false)
+  other = open_tab("/")
+  pin_cards(other, ["A house of cards"])
+  for _ in 0..2 {
+    for window in [tab, other] {
+      expect titles(window) == [boat, dike, boat, "Walking a tightrope", "A house of cards"]
+      expect window.count(css(".unsaved")) == 0
+      expect_her_words(window)
+      window.reload()
+    }
+  }
+}
+
+test "words that couldn't be saved outlast another tab's words on the same pin" {
+  tab = open_with_three_pins()
+  tab.set_storage_full(true)
+  tab.type(field(1, "Label for the boat"), "City budget")
+  tab.type(field(1, "Caption"), progress)
+  tab.set_storage_full(false)
+  other = open_tab("/?tab=shortlist")
+  other.type(field(1, "Label for the bailer"), "The Mayor")
+  expect_her_words(tab)
+  other.reload()
+  expect_her_words(other)
+}
+
+fn is_inside(box: BoundingBox, frame: BoundingBox) -> Bool {
+  frame.x <= box.x
+    and box.x + box.width <= frame.x + frame.width
+    and frame.y <= box.y
+    and box.y + box.height <= frame.y + frame.height
+}
+
+test "on a phone, the longest labels stay in their boxes and the frame, and cover no other" {
+  set_time_limit(120s)
+  tab = open_with_three_pins()
+  tab.resize(360, 740)
+  expect not tab.overflows_horizontally(css("[role=tablist]"))
+  for text in ["W".repeat(30), "🌊".repeat(30), "The Department of Public Works", "i"] {
+    for part in ["boat", "sea", "bailer", "leak"] {
+      tab.type(field(1, "Label for the {part}"), "")
+      tab.paste(field(1, "Label for the {part}"), text)
+    }
+
+    frame = tab.bounding_box(on_pin(1, ".sketch"))
+    boxes = tab.bounding_boxes(on_pin(1, ".label rect"))
+    lines = tab.bounding_boxes(on_pin(1, ".label text"))
+    expect boxes.size == 4 and not tab.overflows_horizontally(css("html"))
+    for box in boxes {
+      expect is_inside(box, frame) and boxes.count(it => it.overlaps(box)) == 1
+    }
+
+    for line in lines { expect boxes.any(box => is_inside(line, box)) }
+  }
+}
+
+test "each label points to its own part" {
+  tab = open_with_her_words()
+  tab.type(field(1, "Label for the leak"), "Pensions")
+  expect labels(tab, 1) == ["City budget", "flood", "The Mayor", "Pensions"]
+
+  // These run from the labels to the points of the boat, the sea, the bailer and the leak.
+  expect ["first", "second", "other:nth-last-child(2)", "other:last-child"].map(
+    it => tab.attribute(on_pin(1, ".label.{it} path"), "d") else ""
+  )
+    == [
+      "M82 -20Q82 60 222 140",
+      "M238 -20Q238 79 288 178",
+      "M238 221Q238 164 160 108",
+      "M82 221Q82 160 100 100",
+    ]
+}
