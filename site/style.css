@@ -25,6 +25,12 @@ p { margin: 0 }
 /* An open dialog is printed in place of the page, which would still take up blank sheets. */
 @media print { .page:has(> dialog[open]) > :is(header, main) { display: none } }
 
+/* A pitch sheet is drawn inside its pair's section, so there it's all the rest that goes. */
+@media print {
+  .page:has(.pitch) { max-width: none; padding: 0 }
+  .page:has(.pitch) :not(.pitch, .pitch *, :has(.pitch)) { display: none }
+}
+
 .masthead {
   display: flex;
   flex-wrap: wrap;

@@ -1,5 +1,6 @@
 // A pin as it's shown today.
 import unicode
+import ./casting { Casting }
 import ./catalog { catalog }
 import ./following { Standing }
 import ./pins { Pin, Seat }
@@ -43,4 +44,22 @@ pub fn Rough.caption(self) -> Text? { @written(:caption) }
 fn Rough.written(self, spot: Spot) -> Text? {
   text = Text(unicode.trim(@words.at(spot)))
   if text.is_empty() { none } else { text }
+}
+
+// A rough on the pitch sheet.
+pub data Pitched { key number: Int, rough: Rough, casting: Casting }
+
+pub fn pitched(roughs: [Rough]) -> List<Pitched> {
+  // The sheet has just the pins that aren't on hold, in order, numbered from 1 and with their chains.
+  claim result.map(it => it.rough) == roughs.filter(it => it.standing is :ready(_))
+  claim every at, it in result { it.number == at + 1 and it.rough.standing == :ready(it.casting) }
+
+  var sheet = List<Pitched>()
+  for rough in roughs {
+    if rough.standing is :ready(casting) {
+      sheet.push(Pitched { number: sheet.size + 1, rough, casting })
+    }
+  }
+
+  sheet
 }

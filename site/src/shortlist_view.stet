@@ -5,10 +5,11 @@ import ./catalog { scene_title }
 import ./chain_view { PinChains }
 import ./desk
 import ./pins { Pair }
+import ./pitch { PitchSheet }
 import ./rough { Rough }
 import ./sketch { WordedSketch }
 import ./word_fields { WordFields }
-import ./wording { hold_reasons, seats_name }
+import ./wording { hold_reasons, nothing_to_pitch, seats_name }
 
 pub view ShortlistView() {
   live pairs = desk.shortlist.pairs()
@@ -25,12 +26,13 @@ pub view ShortlistView() {
 }
 
 view PairPins(pair: Pair) {
+  var is_pitching = false
   live pins = desk.shortlist.pins_of(pair)
   live subjects = desk.shortlist.subjects_of(pair)
   live name = "{@subjects.0} and {@subjects.1}"
   live standings = desk.standings_of(@subjects.0, @subjects.1, @pins)
   live roughs = rough.roughs_of(desk.shortlist, @subjects, @pins, @standings)
-  live ready = @roughs.filter(it => it.standing is :ready(_))
+  live pitched = rough.pitched(@roughs)
 
   <section class="pair" aria-label={@name} tabindex="-1">
     <header>
@@ -38,25 +40,36 @@ view PairPins(pair: Pair) {
       <button class="ghost small" aria-label="Unpin all for {@name}" on.click={desk.unpin(@pins)}>
         <Icon name={icons.pin_off}/>"Unpin all"
       </button>
+      if @pitched.is_empty() {
+        <p class="muted" role="status">{nothing_to_pitch}</p>
+      } else {
+        <button class="primary" aria-label="Pitch sheet for {@name}" on.click={@is_pitching = true}>
+          <Icon name={icons.printer}/>"Pitch sheet"
+        </button>
+      }
     </header>
     <div class="cards">
       for each_rough in @roughs {
-        <PinCard rough={each_rough} place={@ready.find_where(it => it.pin == each_rough.pin)}/>
+        number = @pitched.first_where(it => it.rough.pin == each_rough.pin)?.number
+        <PinCard rough={each_rough} number={number}/>
       }
     </div>
+    if @is_pitching {
+      <PitchSheet name={@name} roughs={@pitched} on.close={@is_pitching = false}/>
+    }
   </section>
 }
 
-// `place` is its position among the pair's pins that aren't on hold.
-view PinCard(rough: Rough, place: Int?) {
+// `number` is the one that it has on the pitch sheet.
+view PinCard(rough: Rough, number: Int?) {
   live title = scene_title(rough.pin.scene)
   live cast = seats_name(rough.first, rough.second)
 
-  <article class="metaphor pin" class.held={place is none} aria-label={@title} tabindex="-1">
+  <article class="metaphor pin" class.held={number is none} aria-label={@title} tabindex="-1">
     <WordedSketch rough={rough}/>
     <header>
       <p class="facts">
-        if place is some(at) { "Rough {at + 1}" } else { "On hold" }
+        if number is some(it) { "Rough {it}" } else { "On hold" }
       </p>
       <h3>{@title}</h3>
       <p class="gist">{@cast}</p>

@@ -7,7 +7,7 @@ import ./following { Hold }
 import ./notebook { Rest }
 import ./pins { Pin, Seat }
 import ./removal { Removal }
-import ./rough { PartLabel }
+import ./rough { PartLabel, Pitched }
 import ./scenes { Scene }
 import ./search { Brief }
 import ./web { Link }
@@ -48,7 +48,25 @@ pub fn notes(brief: Brief, scene: Scene, casting: Casting) -> Text {
     """
 }
 
-fn chain_text(subject: Str, role: Role) -> Text {
+pub const nothing_to_pitch = "All of these pins are on hold, so there's nothing to print or copy."
+
+// `name` names the pair of subjects.
+pub fn pitch_text(name: Str, roughs: [Pitched]) -> Text {
+  "Roughs for {name}\n\n{roughs.map(pitched_text).join("\n\n")}"
+}
+
+fn pitched_text(pitched: Pitched) -> Text {
+  rough = pitched.rough
+  caption = rough.caption().map(it => "\nCaption: {it}") else ""
+  """
+    {pitched.number}. {scene_title(rough.pin.scene)}
+    Sketch with {labels_name(rough.labels())}.{caption}
+    {chain_text(rough.first.subject, pitched.casting.first)}
+    {chain_text(rough.second.subject, pitched.casting.second)}
+    """
+}
+
+pub fn chain_text(subject: Str, role: Role) -> Text {
   "{subject} → {role.chain.map(link => link.to.label()).join(" → ")}"
 }
 
