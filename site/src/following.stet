@@ -6,7 +6,7 @@ import ./notebook { Notebook, Rest }
 import ./pins { Pin, Seat }
 import ./promises { is_supported }
 import ./scenes { Scene }
-import ./web { Web }
+import ./web { Stop, Web }
 
 const reach = 4
 
@@ -93,6 +93,23 @@ spec fn is_best(web: Web, notebook: Notebook, scene: Scene?, seat: Seat, role: R
 
 spec fn is_cut_off(web: Web, notebook: Notebook, scene: Scene?, seat: Seat) -> Bool {
   every role: Role { not fills(web, notebook, scene, seat, role) }
+}
+
+// The harm, in words that share no helper with the search: a pin never shows a chain that she has
+// struck a link from, that has a gap, or that runs between anything but its own subject and part.
+pub proof fn pins_are_earned(web: Web, notebook: Notebook, scene: Scene, seat: Seat, role: Role) {
+  require fills(web, notebook, scene, seat, role)
+
+  spec chain = role.chain
+  claim chain.first()?.from == Stop.word(seat.subject)
+  claim chain.last()?.to == Stop.part(scene.id, seat.part)
+  claim every i in 1..chain.size { chain[i].from == chain[i - 1].to }
+  claim every shown in chain {
+    every struck in notebook.struck {
+      (shown.from, shown.to) != (struck.from, struck.to)
+        and (shown.from, shown.to) != (struck.to, struck.from)
+    }
+  }
 }
 
 // A pin may name a scene or a part that has since left the catalog, and nothing reaches that.

@@ -1,7 +1,7 @@
 import ./catalog { catalog }
 import ./notebook { day }
 import ./search { Brief, find }
-import ./web { Link, Stop }
+import ./web { Link }
 
 const dike = "finger-in-the-dike"
 const budget = Seat { subject: "budget", part: "dike" }

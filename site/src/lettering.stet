@@ -52,6 +52,4 @@ expect lines_of("The Department of Public Works") == ["The Department ", "of Pub
 expect lines_of("Antidisestablishmentarianism") == ["Antidisestablishmentarianism"]
 expect lines_of("W".repeat(30)) == ["W".repeat(15), "W".repeat(15)]
 
-test "a label loses nothing by being broken" (text: Text) {
-  expect lines_of(text).join("") == text
-}
+test "a label loses nothing by being broken" (text: Text) { expect lines_of(text).join("") == text }

@@ -109,14 +109,17 @@ fn merged_words(base: [Text], mine: [Text], theirs: [Text]) -> List<Text> {
     + mine.filter(word => not base.has(word) and not theirs.has(word))
 }
 
-// A tab catches up before each change that it makes. So if both have changed something, the other
-// tab's change is the later one.
+// If both tabs have changed something, the other's change stands. It was saved after this tab's was
+// made, since a tab catches up before each change.
 pub fn later<T: Equal + Copy>(base: T, mine: T, theirs: T) -> T {
   if theirs == base { mine } else { theirs }
 }
 
 // A map of those of the keys that have a value.
-pub fn gathered<K: Key + Copy, V: Equal + Copy>(keys: [K], value_of: pure fn(K) -> V?) -> Map<K, V> {
+pub fn gathered<K: Key + Copy, V: Equal + Copy>(
+  keys: [K],
+  value_of: pure fn(K) -> V?,
+) -> Map<K, V> {
   claim every key: K {
     result.get(key) == if keys.has(key) { value_of(key) } else { none }
   }

@@ -69,6 +69,11 @@ pub fn Notebook.apply(edit self, change: Change) {
     identical(@shortlist, old @shortlist)
   }
 
+  // Only unpinning takes away a pin.
+  claim every pin, _ in old @shortlist.entries {
+    @shortlist.entries.has(pin) or (change is :shortlist(:unpin(named)) and named.has(pin))
+  }
+
   match change {
     :strike(link) => @strike(link)
     :set_aside(scene, reason, today) => @set_aside(scene, reason, today)

@@ -1,12 +1,17 @@
 // What a pin is: a scene, two subjects and the part that each has.
 import json { Json }
 
-// Two subjects. They're kept in alphabetical order, so that it doesn't matter which field each is in.
+// Two subjects. They're kept in alphabetical order, so that it doesn't matter which field each is
+// in.
 pub type Pair { pub readonly one: Text, pub readonly other: Text }
 pub Pair is Json
 
 pub fn Pair.new(first: Str, second: Str) -> Pair {
-  if first <= second { Pair { one: first, other: second } } else { Pair { one: second, other: first } }
+  if first <= second {
+    Pair { one: first, other: second }
+  } else {
+    Pair { one: second, other: first }
+  }
 }
 
 // A subject, and the name of the part that it has.

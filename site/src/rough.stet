@@ -11,7 +11,12 @@ import ./words { Spot, Words }
 pub data Rough { key pin: Pin, first: Seat, second: Seat, words: Words, standing: Standing }
 
 // `standings` has one for each pin.
-pub fn roughs_of(shortlist: Shortlist, subjects: (Text, Text), pins: [Pin], standings: [Standing]) -> List<Rough> {
+pub fn roughs_of(
+  shortlist: Shortlist,
+  subjects: (Text, Text),
+  pins: [Pin],
+  standings: [Standing],
+) -> List<Rough> {
   List.filled_by(pins.size, at => {
     pin = pins[at]
     (first, second) = (pin.seat(subjects.0), pin.seat(subjects.1))
@@ -50,9 +55,12 @@ fn Rough.written(self, spot: Spot) -> Text? {
 pub data Pitched { key number: Int, rough: Rough, casting: Casting }
 
 pub fn pitched(roughs: [Rough]) -> List<Pitched> {
-  // The sheet has just the pins that aren't on hold, in order, numbered from 1 and with their chains.
+  // The sheet has just the pins that aren't on hold, in order, numbered from 1 and with their
+  // chains.
   claim result.map(it => it.rough) == roughs.filter(it => it.standing is :ready(_))
-  claim every at, it in result { it.number == at + 1 and it.rough.standing == :ready(it.casting) }
+  claim every at, it in result {
+    it.number == at + 1 and it.rough.standing == :ready(it.casting)
+  }
 
   var sheet = List<Pitched>()
   for rough in roughs {

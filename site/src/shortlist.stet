@@ -99,9 +99,8 @@ fn Shortlist.pin(edit self, pin: Pin, lead: Str, now: Int) {
   }
 
   if @entries.has(pin) { return }
-  var turn = max(1, now)
-  for _, entry in @entries { turn = max(turn, entry.turn + 1) }
-  for _, last in @last_turns { turn = max(turn, last + 1) }
+  turns = @entries.values().map(entry => entry.turn) + @last_turns.values()
+  turn = max(now, max(0, turns.max() else 0) + 1)
   @entries[pin] = Entry { turn, lead }
   @last_turns[pin.pair] = turn
 }
@@ -129,8 +128,8 @@ pub fn Shortlist.entries_of(self, pins: [Pin]) -> Entries {
 // wherever she hasn't written new ones.
 fn Shortlist.put_back(edit self, removed: Entries) {
   claim every pin: Pin {
-    if removed.get(pin) is some(entry) {
-      @entries.get(pin) == restored(entry, (old self).words_on(pin))
+    if removed.has(pin) {
+      is_restored(@entries.get(pin), removed[pin], (old self).words_on(pin))
     } else {
       @entries.get(pin) == (old @entries).get(pin)
     }
@@ -138,20 +137,46 @@ fn Shortlist.put_back(edit self, removed: Entries) {
 
   claim identical(@last_turns, old @last_turns)
 
-  @entries = gathered(@entries.keys() + removed.keys(), pin => {
-    entry = removed.get(pin) else return @entries.get(pin)
-    restored(entry, @words_on(pin))
-  })
+  for pin, entry in removed {
+    invariant identical(@last_turns, old @last_turns)
+    invariant every other: Pin {
+      if removed.has(other) and not _rest.has(other) {
+        is_restored(@entries.get(other), removed[other], (old self).words_on(other))
+      } else {
+        @entries.get(other) == (old @entries).get(other)
+      }
+    }
+
+    @entries[pin] = Entry { ..entry, words: entry.words.merged(Words {}, @words_on(pin)) }
+  }
 }
 
-fn restored(entry: Entry, newer: Words) -> Entry {
-  claim result.turn == entry.turn and result.lead == entry.lead
-  claim every spot: Spot {
-    result.words.at(spot)
-      == if newer.at(spot).is_empty() { entry.words.at(spot) } else { newer.at(spot) }
+spec fn is_restored(now: Entry?, removed: Entry, newer: Words) -> Bool {
+  now is some(entry)
+    and entry.turn == removed.turn
+    and (every spot: Spot {
+      entry.words.at(spot)
+        == if newer.at(spot).is_empty() { removed.words.at(spot) } else { newer.at(spot) }
+    })
+}
+
+// If she unpins some pins and presses Undo, every pin has the place and the words that it had. Only
+// its claims matter, and it's a plain function since a proof can't assume that `apply` returns.
+pub fn after_undo(start: Shortlist, pins: List<Pin>) -> Shortlist {
+  claim every pin: Pin {
+    result.entries.get(pin)?.turn == start.entries.get(pin)?.turn
   }
 
-  Entry { ..entry, words: entry.words.merged(Words {}, newer) }
+  claim every pin: Pin, spot: Spot {
+    result.words_on(pin).at(spot) == start.words_on(pin).at(spot)
+  }
+
+  claim every pair: Pair { result.last_turn(pair) == start.last_turn(pair) }
+
+  var shortlist = start
+  shortlist.apply(:unpin(pins))
+  shortlist.apply(:put_back(start.entries_of(pins)))
+  shortlist
 }
 
 // The pairs that have pins. The one that she last pinned for is first.
@@ -185,27 +210,14 @@ pub fn Shortlist.subjects_of(self, pair: Pair) -> (Text, Text) {
 
 // This shortlist and `theirs` both began as `base`, and the result has the changes made to each.
 pub fn Shortlist.merged(self, base: Shortlist, theirs: Shortlist) -> Shortlist {
-  // A pin that either tab has made is kept, and one only goes if a tab has unpinned it.
   claim every pin: Pin {
-    result.entries.has(pin)
-      == (later(base.entries.get(pin), @entries.get(pin), theirs.entries.get(pin)) is not none)
+    is_merged(base.entries, @entries, theirs.entries, result.entries, pin)
   }
 
-  // A pin that both have keeps what each has written on it.
-  claim every pin: Pin, spot: Spot {
-    if @entries.has(pin) and theirs.entries.has(pin) {
-      result.words_on(pin).at(spot) == later(
-        base.words_on(pin).at(spot),
-        @words_on(pin).at(spot),
-        theirs.words_on(pin).at(spot),
-      )
-    }
-  }
-
-  // One that's only in one tab keeps its place and its words.
-  claim every pin, entry in result.entries {
-    (theirs.entries.has(pin) or @entries.get(pin) == entry)
-      and (@entries.has(pin) or theirs.entries.get(pin) == entry)
+  // So no pin is lost unless one of the tabs has unpinned it.
+  claim every pin: Pin {
+    is_unpinned = base.entries.has(pin) and not (@entries.has(pin) and theirs.entries.has(pin))
+    is_unpinned or result.entries.has(pin) == (@entries.has(pin) or theirs.entries.has(pin))
   }
 
   claim every pair: Pair {
@@ -213,18 +225,59 @@ pub fn Shortlist.merged(self, base: Shortlist, theirs: Shortlist) -> Shortlist {
   }
 
   Shortlist {
-    entries: gathered(@entries.keys() + theirs.entries.keys(), pin => {
-      merged_entry(base.entries.get(pin), @entries.get(pin), theirs.entries.get(pin))
-    }),
+    entries: merged_entries(base.entries, @entries, theirs.entries),
     last_turns: gathered(@last_turns.keys() + theirs.last_turns.keys(), pair => {
       some(max(@last_turn(pair), theirs.last_turn(pair)))
     }),
   }
 }
 
-fn merged_entry(base: read Entry?, mine: read Entry?, theirs: read Entry?) -> Entry? {
-  one = mine else return if theirs == base { none } else { theirs }
-  other = theirs else return if base is none { one } else { none }
-  placed = if base?.turn == other.turn { one } else { other }
-  Entry { ..placed, words: one.words.merged(base?.words else Words {}, other.words) }
+// If both tabs have the pin, it has one of their places and what each has written on it. If not,
+// the later change to it stands.
+spec fn is_merged(
+  base: Entries,
+  mine: Entries,
+  theirs: Entries,
+  merged: Entries,
+  pin: Pin,
+) -> Bool {
+  if mine.get(pin) is some(one) and theirs.get(pin) is some(other) {
+    merged.get(pin) is some(both)
+      and (both.turn == one.turn or both.turn == other.turn)
+      and (every spot: Spot {
+        both.words.at(spot) == later(
+          (base.get(pin)?.words else Words {}).at(spot),
+          one.words.at(spot),
+          other.words.at(spot),
+        )
+      })
+  } else {
+    merged.get(pin) == later(base.get(pin), mine.get(pin), theirs.get(pin))
+  }
+}
+
+fn merged_entries(base: Entries, mine: Entries, theirs: Entries) -> Entries {
+  claim every pin: Pin { is_merged(base, mine, theirs, result, pin) }
+
+  var entries = Entries()
+  pins = mine.keys() + theirs.keys()
+  for at, pin in pins {
+    invariant every other: Pin {
+      if pins[..at].has(other) {
+        is_merged(base, mine, theirs, entries, other)
+      } else {
+        not entries.has(other)
+      }
+    }
+
+    if mine.get(pin) is some(one) and theirs.get(pin) is some(other) {
+      placed = if base.get(pin)?.turn == other.turn { one } else { other }
+      words = one.words.merged(base.get(pin)?.words else Words {}, other.words)
+      entries[pin] = Entry { ..placed, words }
+    } else if later(copy base.get(pin), copy mine.get(pin), copy theirs.get(pin)) is some(entry) {
+      entries[pin] = entry
+    }
+  }
+
+  entries
 }

@@ -13,7 +13,8 @@ const right_label_x = 238
 const label_y = -20
 const widest_label = 140.0
 
-// A pin's other labels have a band below. That's room for two, and no scene has more parts to spare.
+// A pin's other labels have a band below. That's room for two, and no scene has more parts to
+// spare.
 const lower_label_y = 221
 
 pub view LabeledSketch(scene: Scene, brief: Brief, casting: Casting) {
@@ -56,7 +57,11 @@ pub view WordedSketch(rough: Rough) {
         part = scene.parts.first_where(it => it.name == label.part) else continue
         band = if at < 2 { labels[..2] } else { labels[2..] }
         <WordedLabel
-          class={match at { 0 => "first"; 1 => "second"; else => "other" }}
+          class={match at {
+            0 => "first"
+            1 => "second"
+            else => "other"
+          }}
           lines={lines_of(label.text)}
           x={if is_leftmost(scene, band, part) { left_label_x } else { right_label_x }}
           y={if at < 2 { label_y } else { lower_label_y }}

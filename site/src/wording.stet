@@ -70,7 +70,8 @@ pub fn chain_text(subject: Str, role: Role) -> Text {
   "{subject} → {role.chain.map(link => link.to.label()).join(" → ")}"
 }
 
-// What a strike did, from the number of scenes that it ruled out of a search, if it was made on one.
+// What a strike did, from the number of scenes that it ruled out of a search, if it was made on
+// one.
 pub fn strike_notice(link: Link, scenes_lost: Int?) -> Text {
   lost = scenes_lost else return "Struck out {full_link_name(link)}."
   effect = if lost == 0 {

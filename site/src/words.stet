@@ -7,7 +7,9 @@ pub const caption_length = 140
 // Where some words go. A label goes on the part that it names.
 pub type Spot = label(part: Text) | caption
 
-pub fn Spot.limit(self) -> Size { if self == :caption { caption_length } else { label_length } }
+pub fn Spot.limit(self) -> Size {
+  if self == :caption { caption_length } else { label_length }
+}
 
 // A spot that she has left empty has no entry.
 pub data Words { texts: Map<Spot, Text> = Map() }
@@ -24,13 +26,25 @@ pub fn Words.write(edit self, spot: Spot, text: Str) {
   if text.is_empty() {
     @texts.swap_remove(spot)
   } else {
-    @texts[spot] = if text.char_count() <= spot.limit() { text } else { text.first_chars(spot.limit()) }
+    @texts[spot] = if text.char_count() <= spot.limit() {
+      text
+    } else {
+      text.first_chars(spot.limit())
+    }
   }
 }
 
 // These words and `theirs` both began as `base`. Each label and the caption is merged by itself.
 pub fn Words.merged(self, base: Words, theirs: Words) -> Words {
-  claim every spot: Spot { result.at(spot) == later(base.at(spot), @at(spot), theirs.at(spot)) }
+  claim every spot: Spot {
+    result.at(spot) == later(base.at(spot), @at(spot), theirs.at(spot))
+  }
+
+  // So what she has written in just one of the tabs is never lost.
+  claim every spot: Spot {
+    (theirs.at(spot) != base.at(spot) or result.at(spot) == @at(spot))
+      and (@at(spot) != base.at(spot) or result.at(spot) == theirs.at(spot))
+  }
 
   Words {
     texts: gathered(@texts.keys() + theirs.texts.keys(), spot => {
