@@ -138,7 +138,6 @@ fn Shortlist.put_back(edit self, removed: Entries) {
   claim identical(@last_turns, old @last_turns)
 
   for pin, entry in removed {
-    invariant identical(@last_turns, old @last_turns)
     invariant every other: Pin {
       if removed.has(other) and not _rest.has(other) {
         is_restored(@entries.get(other), removed[other], (old self).words_on(other))
