@@ -173,7 +173,7 @@ test "a suggestion can be picked with the keys" {
 test "every view fits a phone, even with the longest of subjects" {
   tab = open_tab("/")
   tab.resize(360, 740)
-  for view in ["sketches", "map", "catalog", "notebook"] {
+  for view in ["sketches", "map", "shortlist", "catalog", "notebook"] {
     tab.visit("/?tab={view}&first=artificial+intelligence&reach=wild")
     expect not tab.overflows_horizontally(css("html"))
   }

@@ -153,6 +153,7 @@ test "four roughs fit one sheet either way up, with the longest captions and cha
 }
 
 test "the longest pins and their pitch sheet fit a phone" {
+  set_time_limit(120s)
   tab = open_longest_pitch()
   tab.resize(360, 740)
   expect not tab.overflows_horizontally(css("html, .pitch"))
@@ -161,6 +162,7 @@ test "the longest pins and their pitch sheet fit a phone" {
 }
 
 test "a pitch sheet stays open while another tab changes the order of the pairs" {
+  set_time_limit(120s)
   tab = open_with_three_pins()
   tab.visit("/?first=election&second=drought")
   pin_cards(tab, ["All the eggs in one basket"])

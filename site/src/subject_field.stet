@@ -5,6 +5,9 @@ import ./subjects { Subject }
 // What's in the field while she edits it, and the subject that it had before.
 data Draft { text: Text, began_as: Subject }
 
+// The page isn't told of a release that comes in a menu, a select's list or a drag.
+const press_ends: List<Str> = ["mouseup", "contextmenu", "change", "dragend", "keydown"]
+
 // A known word counts as soon as it's typed. Any other waits for Enter, or for the focus to leave,
 // so that the results don't vanish in the middle of a word.
 pub view SubjectField(label: Str, subject: Subject, on.change: Subject, ...span) {
@@ -34,6 +37,15 @@ pub view SubjectField(label: Str, subject: Subject, on.change: Subject, ...span)
     if @draft is not none { settle(@text) }
   }
 
+  // Settling can open her own links, which would move what she's pressing from under the pointer.
+  action leave() {
+    skip if running
+
+    is_pressing = not Window.find(":active", "id").is_empty()
+    if is_pressing and @draft is not none { await Window.wait_for(press_ends) }
+    finish()
+  }
+
   <span ...>
     <Combobox
       aria-label={label}
@@ -46,7 +58,7 @@ pub view SubjectField(label: Str, subject: Subject, on.change: Subject, ...span)
       on.input={retype(value)}
       on.pick={settle(value)}
       on.keydown.enter={finish()}
-      on.blur={finish()}
+      on.blur={leave()}
     >
       view row(word) { {word} }
     </Combobox>

@@ -204,3 +204,16 @@ test "each offer is just under its own field, on a desk and on a phone" {
     }
   }
 }
+
+test "a press on a tab lands, though leaving the field opens her own links above it" {
+  tab = open_tab("/")
+  _ = tab.bounding_box(css("html"))  // Only a browser with layout can miss a click.
+  tab.type("Second subject", "zeppelin")
+  tab.click("Catalog")
+  expect tab.count(css(".entry")) == 48 and tab.is_visible("Words to link to zeppelin")
+
+  // The subject is still settled first, so what the press does comes after it.
+  tab.type("Second subject", "blimp")
+  tab.click("Surprise me")
+  expect tab.value("Second subject") != "blimp" and tab.count(css(".own-links")) == 0
+}

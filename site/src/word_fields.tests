@@ -164,3 +164,8 @@ test "each label points to its own part" {
       "M82 221Q82 160 100 100",
     ]
 }
+
+test "random use of the Shortlist never breaks the page" {
+  set_time_limit(5m)
+  open_with_her_words().run_random_steps(80)
+}
