@@ -34,24 +34,29 @@ pub type Change =
   | associate(subject: Text, words: List<Text>)
   | dissociate(subject: Text, words: List<Text>)
   | shortlist(PinChange)
+  | load(file: Notebook)
 
 pub fn Notebook.new() -> Notebook { Notebook {} }
 
 pub fn Notebook.apply(edit self, change: Change) {
-  // No change lifts a strike, and the only one that's added is the one that she asked for.
+  // No change lifts a strike, and the only ones that are added are those that she asked for.
   claim every link: Link {
     @has_struck(link)
-      == ((old self).has_struck(link) or (change is :strike(asked) and asked.matches(link)))
+      == ((old self).has_struck(link)
+        or (change is :strike(asked) and asked.matches(link))
+        or (change is :load(file) and file.has_struck(link)))
   }
 
   // Nor does a change touch the rest of a scene, or the links of a subject, that it doesn't name.
   claim every scene: Text {
     (change is :set_aside(named, _, _) | :bring_back(named) and named == scene)
+      or (change is :load(file) and file.rests.has(scene))
       or @rests.get(scene) == (old @rests).get(scene)
   }
 
   claim every subject: Text {
     (change is :associate(named, _) | :dissociate(named, _) and named == subject)
+      or (change is :load(file) and file.own.has(subject))
       or @own.get(subject) == (old @own).get(subject)
   }
 
@@ -62,11 +67,11 @@ pub fn Notebook.apply(edit self, change: Change) {
     }
   }
 
-  // A change to her pins touches nothing else, and no other change touches them.
+  // A change to her pins touches nothing else, and no other change touches them, but for a load.
   claim if change is :shortlist(_) {
     identical(@without_pins(), (old self).without_pins())
   } else {
-    identical(@shortlist, old @shortlist)
+    change is :load(_) or identical(@shortlist, old @shortlist)
   }
 
   // Only unpinning takes away a pin.
@@ -81,7 +86,29 @@ pub fn Notebook.apply(edit self, change: Change) {
     :associate(subject, words) => @associate(subject, words)
     :dissociate(subject, words) => @dissociate(subject, words)
     :shortlist(pin_change) => @shortlist.apply(pin_change)
+    :load(file) => @load(file)
   }
+}
+
+// Adds a file's notebook to this one. Replacing this one could lift a strike or take away a pin.
+fn Notebook.load(edit self, file: Notebook) {
+  claim every link: Link {
+    @has_struck(link) == ((old self).has_struck(link) or file.has_struck(link))
+  }
+
+  claim every scene: Text, day: Date {
+    @is_resting(scene, day) == ((old self).is_resting(scene, day) or file.is_resting(scene, day))
+  }
+
+  claim every subject: Text, word: Text {
+    has_word(@own, subject, word)
+      == (has_word(old @own, subject, word) or has_word(file.own, subject, word))
+  }
+
+  @struck += file.struck.filter(link => not @has_struck(link))
+  @rests = merged_rests(Map(), file.rests, @rests)
+  for subject, words in file.own { @associate(subject, words) }
+  @shortlist.load(file.shortlist)
 }
 
 // All that a search or a pin's chains may depend on.

@@ -74,3 +74,33 @@ test "a notebook from before there were pins loses nothing" {
   expected.associate("gates", ["charity"])
   expect json.try_decode<Notebook>(text) == expected
 }
+
+test "a load adds the file's strikes and links to hers, and a second load adds nothing" {
+  (shared, hers, filed) =
+    (Link.between("budget", "leak"), Link.between("leak", "tap"), Link.between("flood", "rain"))
+  var notebook = Notebook(), file = Notebook()
+  for link in [shared, hers] { notebook.strike(link) }
+  for link in [filed, shared.reversed()] { file.strike(link) }
+  notebook.associate("gates", ["charity", "fence"])
+  file.associate("zeppelin", ["wind"])
+  file.associate("gates", ["billionaire", "charity"])
+  for _ in 0..2 {
+    notebook.apply(:load(file))
+    expect notebook.struck == [shared, hers, filed]
+    expect notebook.own.keys() == ["gates", "zeppelin"]
+    expect notebook.own.values() == [["charity", "fence", "billionaire"], ["wind"]]
+  }
+}
+
+test "a load keeps the rest that ends later, whichever of the two has it" {
+  var one = Notebook(), other = Notebook()
+  one.set_aside("ark", :drawn, day("2027-01-08"))
+  other.set_aside("ark", :passed, day("2027-01-20"))
+  one.set_aside("dike", :drawn, day("2026-11-01"))
+  other.set_aside("dike", :passed, day("2027-01-20"))
+  (hers, file) = each((one, other), (other, one))
+  var notebook = copy hers
+  notebook.apply(:load(file))
+  expect notebook.rests.get("ark") == Rest { reason: :drawn, since: day("2027-01-08") }
+  expect notebook.rests.get("dike") == Rest { reason: :passed, since: day("2027-01-20") }
+}

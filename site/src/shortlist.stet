@@ -159,6 +159,24 @@ spec fn is_restored(now: Entry?, removed: Entry, newer: Words) -> Bool {
     })
 }
 
+// A file's pins go in as if she had unpinned them and pressed Undo.
+pub fn Shortlist.load(edit self, file: Shortlist) {
+  claim every pin: Pin {
+    if file.entries.has(pin) {
+      is_restored(@entries.get(pin), file.entries[pin], (old self).words_on(pin))
+    } else {
+      @entries.get(pin) == (old @entries).get(pin)
+    }
+  }
+
+  claim every pair: Pair {
+    @last_turn(pair) == max((old self).last_turn(pair), file.last_turn(pair))
+  }
+
+  @put_back(file.entries)
+  @last_turns = @later_turns(file)
+}
+
 // If she unpins some pins and presses Undo, every pin has the place and the words that it had. Only
 // its claims matter, and it's a plain function since a proof can't assume that `apply` returns.
 pub fn after_undo(start: Shortlist, pins: List<Pin>) -> Shortlist {
@@ -225,10 +243,14 @@ pub fn Shortlist.merged(self, base: Shortlist, theirs: Shortlist) -> Shortlist {
 
   Shortlist {
     entries: merged_entries(base.entries, @entries, theirs.entries),
-    last_turns: gathered(@last_turns.keys() + theirs.last_turns.keys(), pair => {
-      some(max(@last_turn(pair), theirs.last_turn(pair)))
-    }),
+    last_turns: @later_turns(theirs),
   }
+}
+
+fn Shortlist.later_turns(self, other: Shortlist) -> Map<Pair, Int> {
+  gathered(@last_turns.keys() + other.last_turns.keys(), pair => {
+    some(max(@last_turn(pair), other.last_turn(pair)))
+  })
 }
 
 // If both tabs have the pin, it has one of their places and what each has written on it. If not,

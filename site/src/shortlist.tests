@@ -99,3 +99,20 @@ test "if one tab unpins what the other has reworded, the later change stands" {
   expect listed(reworded.merged(base, unpinned)).is_empty()
   expect on_boat(unpinned.merged(base, reworded)) == ["", "", "Caption"]
 }
+
+test "a load keeps the order of the pairs, though the pin that put one first has gone" {
+  var file = with_pins(Shortlist(), [dike, eggs, boat]), shortlist = Shortlist()
+  file.apply(:unpin([boat]))
+  shortlist.load(file)
+  expect shortlist == file and listed(shortlist) == [dike, eggs]
+  expect listed(with_pins(shortlist, [ark], now: 5)) == [dike, ark, eggs]
+}
+
+test "a load keeps her pins and words, and a pin that's in both takes its place from the file" {
+  file = written(with_pins(Shortlist(), [boat, dike]), [(spots[0], "Filed"), (spots[2], "Filed")])
+  var shortlist = with_pins(Shortlist(), [eggs, ark, boat], now: 2000)
+  shortlist = written(shortlist, [(spots[0], "Hers"), (spots[1], "Hers")])
+  shortlist.load(file)
+  expect listed(shortlist) == [boat, dike, ark, eggs]
+  expect on_boat(shortlist) == ["Hers", "Hers", "Filed"]
+}
