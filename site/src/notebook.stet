@@ -111,6 +111,13 @@ fn Notebook.load(edit self, file: Notebook) {
   @shortlist.load(file.shortlist)
 }
 
+// The page only makes notebooks like this, and relies on it. A file may hold anything.
+pub fn Notebook.is_well_formed(self) -> Bool {
+  Set.of(@struck).size == @struck.size
+    and @own.all((_, words) => not words.is_empty() and Set.of(words).size == words.size)
+    and @shortlist.is_well_formed()
+}
+
 // All that a search or a pin's chains may depend on.
 pub fn Notebook.without_pins(self) -> Notebook { Notebook { ..self, shortlist: Shortlist() } }
 

@@ -31,6 +31,9 @@ pub fn Pin.new(scene: Str, first: Seat, second: Seat) -> Pin {
   Pin { scene, pair, one_part: one.part, other_part: other.part }
 }
 
+// It gives two different subjects two different parts.
+pub fn Pin.is_well_formed(self) -> Bool { @pair.one < @pair.other and @one_part != @other_part }
+
 // `subject` is one of the pin's two.
 pub fn Pin.seat(self, subject: Str) -> Seat {
   Seat { subject, part: if subject == @pair.one { @one_part } else { @other_part } }

@@ -55,6 +55,14 @@ pub fn Shortlist.apply(edit self, change: PinChange) {
   }
 }
 
+pub fn Shortlist.is_well_formed(self) -> Bool {
+  @entries.all((pin, entry) => pin.is_well_formed() and is_time(entry.turn) and entry.words.fit())
+    and @last_turns.all((_, turn) => is_time(turn))
+}
+
+// A turn that's far larger than any time could leave no later one for her next pin.
+fn is_time(turn: Int) -> Bool { turn >= 0 and Moment.checked_from_ms(turn) is not none }
+
 pub fn Shortlist.words_on(self, pin: Pin) -> Words { @entries.get(pin)?.words else Words {} }
 
 // Another tab may have just unpinned it, and then there's nothing to write on.
