@@ -54,7 +54,7 @@ pub live vocabulary = Vocabulary {
   own: @own_subjects,
 }
 
-fn local_today() -> Date { locale.local_date(Clock.now()) else time.date(Clock.now()) }
+pub fn local_today() -> Date { locale.local_date(Clock.now()) else time.date(Clock.now()) }
 
 // The page may be left open overnight, and scenes come back at midnight.
 task follow_the_date {

@@ -1,10 +1,12 @@
 // Lists everything that she has ruled out, each with a way to take it back.
 import ./catalog { scene_title }
 import ./desk
+import ./file_buttons { FileButtons }
 import ./web { Link }
 import ./wording { full_link_name, link_name, rest_status }
 
 pub view NotebookView() {
+  <FileButtons/>
   <div class="notebook" tabindex="-1">
     <StruckLinks/>
     <RestingScenes/>

@@ -7,7 +7,7 @@ with test_tabs
 const dike = "The boy with his finger in the dike"
 const can = "Fighting a fire with a watering can"
 
-fn enter(tab: BrowserTab, field: Str, text: Str) {
+pub fn enter(tab: BrowserTab, field: Str, text: Str) {
   tab.type("{field} subject", text)
   tab.press("enter")
 }
