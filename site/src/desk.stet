@@ -14,7 +14,7 @@ import ./search { Brief, Metaphor }
 import ./shortlist { Entries }
 import ./subjects { Vocabulary }
 import ./web { Link }
-import ./wording { removal_notice, strike_notice, unpin_notice }
+import ./wording { load_notice, removal_notice, strike_notice, unpin_notice }
 import ./words { Spot }
 
 const slot_key = "notebook"
@@ -162,18 +162,29 @@ pub fn unpin(pins: [Pin]) {
   offer_undo(unpin_notice(pins), :pin_again(removed))
 }
 
+pub fn load(file: Notebook) {
+  @today = local_today()
+  save(:load(file))
+
+  // An Undo from before the load could take back part of what the file has brought.
+  offer_undo.stop()
+  @undoable = none
+
+  (text, kind) = with_warning(load_notice(file, @notebook, @today))
+  toasts.show(text, kind: kind, duration: 10s)
+}
+
+fn with_warning(notice: Text) -> (Text, toasts.Kind) {
+  if @is_unsaved { ("{notice} {unsaved_notice}", :warning) } else { (notice, :info) }
+}
+
 type Undo = restore(Link) | rest_as_before(Text, Rest?) | put_back(Removal) | pin_again(Entries)
 
 // Only the latest change has a toast, so that a run of them doesn't bury the results.
 action offer_undo(notice: Text, undo: Undo) {
   restart if running
 
-  (text, kind) = if @is_unsaved {
-    ("{notice} {unsaved_notice}", toasts.Kind.warning)
-  } else {
-    (notice, toasts.Kind.info)
-  }
-
+  (text, kind) = with_warning(notice)
   @undoable = if undo is :put_back(removal) { removal } else { none }
   is_pressed = await toasts.show_with_button(text, "Undo", kind: kind)
   @undoable = none

@@ -2,16 +2,20 @@ import test_tabs { BrowserTab, css, open_blank_tab, open_tab, wait }
 import ./app { titles }
 import ./notebook_file { notebook_in_file }
 import ./own_links { link }
-import ./shortlist_view { open_with_three_pins, press_on_pin }
+import ./shortlist_view { open_with_three_pins, pin_cards, press_on_pin, show_shortlist }
 import ./subject_field { enter }
 import ./word_fields { field }
 
 with test_tabs
 
+const boat = "Bailing out a leaking boat"
+const dike = "The boy with his finger in the dike"
 const tightrope = "Walking a tightrope"
 const cards = "A house of cards"
 const notebook_tab = css("[role=tab]:last-child")
 const unsaved = css(".unsaved")
+const toast = css("[data-kind]")
+const counts = "Loaded 1 struck link, 1 link of your own, 3 pins and 2 scenes set aside."
 
 // The ticket's first case, up to where she saves.
 fn open_with_her_work() -> BrowserTab {
@@ -40,6 +44,30 @@ fn save(tab: BrowserTab) -> Text {
 fn scenes(tab: BrowserTab) -> List<Text> {
   tab.click("Sketches")
   titles(tab)
+}
+
+fn load(tab: BrowserTab, contents: [u8], name: Str = "notebook.json") {
+  tab.click(notebook_tab)
+  tab.add_file(name, "application/json", contents)
+  tab.type(css("input[type=file]"), name)
+}
+
+// The latest notice of a kind, without the × that dismisses it.
+fn notice(tab: BrowserTab, kind: Str = "info") -> Text? {
+  tab.texts(css("[data-kind={kind}]")).first().map(text => Text(text.trim_suffix(" ×")))
+}
+
+fn pins(tab: BrowserTab) -> List<Text> {
+  show_shortlist(tab)
+  titles(tab)
+}
+
+fn pitch(tab: BrowserTab) -> Text {
+  show_shortlist(tab)
+  tab.click("Pitch sheet for budget and flood")
+  tab.click("Copy as text")
+  tab.click("Close")
+  tab.copied() else panic("nothing was copied")
 }
 
 test "saving gives her a file with today's date, and changes nothing" {
@@ -72,4 +100,175 @@ test "the file's name has her own date, right up to her midnight" {
   _ = save(tab)
   expect tab.downloads().map(it => it.name)
     == ["metaphor-notebook-2027-03-01.json", "metaphor-notebook-2027-03-02.json"]
+}
+
+test "a blank browser's two tabs carry on from where she was, and still do after a reload" {
+  set_time_limit(120s)
+  office = open_with_her_work()
+  (file, shown, sheet) = (save(office), scenes(office), pitch(office))
+  expect sheet.contains("“City budget”") and sheet.contains("Caption: Déjà vu 🌊")
+  expect sheet.contains("2. {dike}")
+    and sheet.contains("budget → funding → school → system → the dike")
+  (one, other) = (open_tab("/", browser: "laptop"), open_tab("/", browser: "laptop"))
+  expect titles(one).size == 20 and titles(other).size == 20
+  load(one, file)
+  expect notice(one) == counts and titles(other) == shown
+  for tab in [one, other, one, other] {
+    expect scenes(tab) == shown and pitch(tab) == sheet
+    tab.reload()
+  }
+
+  enter(one, "First", "pandemic")
+  enter(one, "Second", "gates")
+  expect scenes(one).size == 6 and one.count(css(".offer button")) == 0
+}
+
+test "the same file can be loaded twice, and nothing is doubled" {
+  file = save(open_with_her_work())
+  tab = open_tab("/", browser: "laptop")
+  load(tab, file)
+  expect notice(tab) == counts and tab.count(toast) == 1
+  tab.click("Dismiss")
+  load(tab, file)
+  expect notice(tab) == counts and tab.count(toast) == 1
+  expect tab.texts(css(".struck del, .own li small")) == ["ceiling – the dike", "charity"]
+  expect pins(tab) == [boat, dike, boat] and save(tab) == file
+}
+
+test "a scene's days aside count from when she set it aside" {
+  office = open_with_her_work()
+  file = save(office)
+  office.close()
+  wait(24h * 10)
+  tab = open_tab("/", browser: "laptop")
+  load(tab, file)
+  expect notice(tab) == counts.replace("2 scenes", "1 scene")
+  expect tab.texts(css(".resting li :is(span, small)"))
+    == [tightrope, "Marked drawn Mar 1, back in 20 days"]
+  expect scenes(tab).size == 18 and titles(tab).has(cards)
+  tab.close()
+  for (days, count) in [(19, 18), (1, 19)] {
+    wait(24h * days)
+    later = open_tab("/", browser: "laptop")
+    expect titles(later).size == count
+    later.close()
+  }
+}
+
+test "a file that isn't a whole notebook is refused, and changes nothing" {
+  set_time_limit(120s)
+  office = open_with_her_work()
+  file = save(office)
+  others: List<(Text, List<u8>)> = [
+    ("empty.json", []),
+    ("picture.png", [0x89, 'P', 'N', 'G', 13, 10, 26, 10]),
+    ("braces.json", `{}`.bytes),
+    ("holiday.json", `{"name":"holiday"}`.bytes),
+    ("half.json", file.bytes[..file.size / 2]),
+  ]
+  laptop = open_tab("/", browser: "laptop")
+  for tab in [office, laptop] {
+    stored = tab.stored(:unsent, "notebook")
+    for (name, contents) in others {
+      load(tab, contents, name: name)
+      expect notice(tab, kind: "error")
+        == "“{name}” isn't a notebook from this page, or can't be read whole, so nothing has changed."
+      expect tab.stored(:unsent, "notebook") == stored
+    }
+  }
+
+  expect save(office) == file and scenes(laptop).size == 20 and pins(laptop).is_empty()
+  load(laptop, file)
+  expect notice(laptop) == counts
+  expect scenes(laptop) == scenes(office) and pitch(laptop) == pitch(office)
+}
+
+test "a load that can't be stored holds in its tab, and can be saved to another file" {
+  set_time_limit(120s)
+  can = "Fighting a fire with a watering can"
+  full = open_tab("/", browser: "full")
+  full.set_storage_full(true)
+  load(full, save(open_with_her_work()))
+  expect notice(full, kind: "warning")
+    == "{counts} This couldn't be saved, and may be lost when you leave."
+  expect scenes(full).size == 17 and pins(full).size == 3 and full.count(unsaved) == 1
+  enter(full, "First", "pandemic")
+  enter(full, "Second", "gates")
+  pin_cards(full, [can])
+  tab = open_tab("/", browser: "laptop")
+  load(tab, save(full))
+  expect pins(tab) == [can, boat, dike, boat]
+  expect tab.texts(css(".pair h2")) == ["pandemic and gates", "budget and flood"]
+}
+
+test "a blank notebook's file is accepted, and takes nothing away" {
+  file = save(open_tab("/"))
+  tab = open_tab("/", browser: "laptop")
+  load(tab, file)
+  expect notice(tab) == "Loaded the file, but there's nothing in it." and scenes(tab).size == 20
+  office = open_with_her_work()
+  before = save(office)
+  load(office, file)
+  expect save(office) == before
+}
+
+test "a load keeps what she has done here, and its notice counts only the file" {
+  file = save(open_with_her_work())
+  tab = open_tab("/?linking=true", browser: "laptop")
+  link(tab, "budget", "census")
+  tab.click("Strike out flood – rain")
+  tab.click("Not today: {tightrope}")
+  pin_cards(tab, ["All the eggs in one basket", dike])
+  tab.type(field(2, "Caption"), "Hold on")
+  expect tab.is_visible("Undo")
+  load(tab, file)
+  expect notice(tab) == counts and tab.count(toast) == 1 and not tab.is_visible("Undo")
+  expect tab.texts(css(".struck del")) == ["ceiling – the dike", "flood – rain"]
+  expect tab.texts(css(".own li small")) == ["census", "charity"]
+  expect tab.is_visible("Marked drawn Mar 1, back in 30 days")
+  expect pins(tab) == [boat, dike, boat, "All the eggs in one basket"]
+  expect tab.value(field(2, "Caption")) == "Hold on"
+}
+
+test "an older file doesn't write over her newer words, and she's told so" {
+  tab = open_with_her_work()
+  file = save(tab)
+  show_shortlist(tab)
+  tab.type(field(1, "Caption"), "Second thoughts")
+  load(tab, file)
+  expect notice(tab)
+    == "{counts} Where the file words a pin differently, the words that were here have been kept."
+  expect pitch(tab).contains("Caption: Second thoughts")
+}
+
+test "a load that couldn't be stored is merged with what another tab saves" {
+  file = save(open_with_her_work())
+  (one, other) = (open_tab("/", browser: "laptop"), open_tab("/", browser: "laptop"))
+  one.set_storage_full(true)
+  load(one, file)
+  one.set_storage_full(false)
+  other.click("Strike out flood – rain")
+  expect one.texts(css(".struck del")) == ["ceiling – the dike", "flood – rain"]
+  expect one.count(unsaved) == 0 and pins(other) == [boat, dike, boat]
+}
+
+test "the notice counts each of her links, and not their subjects" {
+  tab = open_tab("/?first=zeppelin")
+  for word in ["wind", "ship"] { link(tab, "zeppelin", word) }
+  load(tab, save(tab))
+  expect notice(tab) == "Loaded 0 struck links, 2 links of your own, 0 pins and 0 scenes set aside."
+}
+
+test "both buttons are reached by the keyboard, and fit a phone" {
+  tab = open_tab("/?tab=notebook")
+  tab.resize(320, 640)
+  tab.focus("Save to a file")
+  tab.press("enter")
+  tab.press("tab")
+  expect tab.downloads().size == 1 and tab.is_focused("Load a file")
+  load(tab, "", name: "w".repeat(200))
+  expect not tab.overflows_horizontally(css("html"))
+  for box in tab.bounding_boxes(css(".files button, [data-kind]")) {
+    expect box.x >= 0.0 and box.x + box.width <= 320.0
+  }
 }

@@ -4,7 +4,7 @@ import time { Date }
 import ./casting { Casting, Role }
 import ./catalog { catalog, scene_title }
 import ./following { Hold }
-import ./notebook { Rest }
+import ./notebook { Notebook, Rest }
 import ./pins { Pin, Seat }
 import ./removal { Removal }
 import ./rough { PartLabel, Pitched }
@@ -90,6 +90,26 @@ pub fn removal_notice(removal: Removal) -> Text {
 pub fn unpin_notice(pins: [Pin]) -> Text {
   [pin] = pins else return "Unpinned {pins.size} roughs."
   "Unpinned “{scene_title(pin.scene)}”."
+}
+
+// `loaded` is her notebook now that the file has been added to it.
+pub fn load_notice(file: Notebook, loaded: Notebook, today: Date) -> Text {
+  pins = file.shortlist.entries
+  if file.struck.is_empty() and file.own.is_empty() and file.rests.is_empty() and pins.is_empty() {
+    return "Loaded the file, but there's nothing in it."
+  }
+
+  struck = file.struck.size.with_noun("struck link", "struck links")
+  own = file.own.values().sum(words => words.size).with_noun("link", "links")
+  pinned = pins.size.with_noun("pin", "pins")
+  resting = file.resting(today).size.with_noun("scene", "scenes")
+  counts = "Loaded {struck}, {own} of your own, {pinned} and {resting} set aside."
+  has_all_words = pins.all((pin, entry) => {
+    entry.words.texts.all((spot, text) => loaded.shortlist.words_on(pin).at(spot) == text)
+  })
+
+  if has_all_words { return counts }
+  "{counts} Where the file words a pin differently, the words that were here have been kept."
 }
 
 pub fn rest_status(rest: Rest, today: Date) -> Text {
