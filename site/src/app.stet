@@ -81,7 +81,8 @@ view Page(
   live given =
     (Subject { word: @first, typed: @first_typed }, Subject { word: @second, typed: @second_typed })
 
-  live meant = (desk.vocabulary.read(@given.0), desk.vocabulary.read(@given.1))
+  var shown: (Subject?, Subject?) = (none, none)
+  live meant = (desk.vocabulary.read_after(@shown.0, @given.0), desk.vocabulary.read_after(@shown.1, @given.1))
   live brief = Brief { first: @meant.0.word, second: @meant.1.word, reach: @reach.links }
   live metaphors = desk.metaphors_for(@brief)
 
@@ -91,11 +92,12 @@ view Page(
   // An older address doesn't say that a subject is her own, and nor does one from before its first
   // link. It has to by the time that the last link goes, or she sends the address on.
   task settle_address {
-    run while @given != @meant
+    run while @given != @meant or @shown != (some(@meant.0), some(@meant.1))
 
     (one, other) = copy @meant
     set_first(one)
     set_second(other)
+    @shown = (one, other)
   }
 
   var open_scene: Text? = none

@@ -252,6 +252,24 @@ test "a load that couldn't be stored is merged with what another tab saves" {
   expect one.count(unsaved) == 0 and pins(other) == [boat, dike, boat]
 }
 
+test "a load leaves her subjects and Chains, even if the file has a subject that's spelled alike" {
+  office = open_tab("/?first=bus+lane&second=gates&second_typed=gates")
+  link(office, "bus lane", "road")
+  link(office, "gates", "charity")
+  (subjects, first, second) = each(
+    ("first=bus+lanes&second=gates", "bus lanes", "gate"),
+    ("first=bus+lane&second=bus-lane", "bus lane", "bus-lane"),
+  )
+  tabs = List.filled_by(2, _ => open_tab("/?{subjects}&reach=wild", browser: "laptop"))
+  load(tabs[0], save(office))
+  for tab in tabs + tabs {
+    expect tab.value("First subject") == first and tab.value("Second subject") == second
+    tab.click("Sketches")
+    expect tab.value("Chains") == "wild" and tab.texts(css(".badge")) == ["2"]
+    tab.reload()
+  }
+}
+
 test "the notice counts each of her links, and not their subjects" {
   tab = open_tab("/?first=zeppelin")
   for word in ["wind", "ship"] { link(tab, "zeppelin", word) }
