@@ -16,6 +16,7 @@ import ./shortlist_view { ShortlistView }
 import ./subjects { Subject }
 import ./web { Link }
 import ./following
+import ./notebook_file
 
 // The notebook is only stored by `desk.save`, whose changes keep every strike, by `desk.restore`,
 // and by `desk.catch_up`, which merges two tabs' changes. Nor can other code call `Notebook()` for
@@ -32,6 +33,9 @@ claim never uses desk.restore except [notebook_view.RestoreButton, desk.undo_str
 claim before desk.undo_strike(link) {
   desk.save(:strike(link)) returned _ and toasts.show_with_button(_, "Undo") returned true
 }
+
+// Only a file that has been accepted is loaded, so one that's refused changes nothing.
+claim before desk.load(file) { notebook_file.notebook_in_file(_) returned some(file) }
 
 // Every search is of all the catalog's scenes, by its links and her own and no others. It
 // isn't told of her pins.
@@ -82,7 +86,8 @@ view Page(
     (Subject { word: @first, typed: @first_typed }, Subject { word: @second, typed: @second_typed })
 
   var shown: (Subject?, Subject?) = (none, none)
-  live meant = (desk.vocabulary.read_after(@shown.0, @given.0), desk.vocabulary.read_after(@shown.1, @given.1))
+  live meant =
+    (desk.vocabulary.read_after(@shown.0, @given.0), desk.vocabulary.read_after(@shown.1, @given.1))
   live brief = Brief { first: @meant.0.word, second: @meant.1.word, reach: @reach.links }
   live metaphors = desk.metaphors_for(@brief)
 

@@ -7,12 +7,17 @@ import ./desk
 import ./notebook_file { file_text, notebook_in_file }
 
 fn save_file() {
+  // Every change to her notebook tries to store it, so this makes none.
+  claim never uses Storage.set
+
   name = "metaphor-notebook-{desk.local_today()}.json"
   Files.download(File([file_text(desk.notebook)], name, type: "application/json"))
 }
 
 action load_file(file: File) {
   queue if running
+
+  claim never uses Storage.set except [desk.load]
 
   if await Files.read_text(file) is some(text) and notebook_in_file(text) is some(notebook) {
     desk.load(notebook)

@@ -4,8 +4,10 @@
 import json { Json }
 import time { Date }
 import ./merging { are_rests_merged, are_words_merged, has_word, is_kept, merged_own, merged_rests }
+import ./pins { Pin }
 import ./shortlist { PinChange, Shortlist }
 import ./web { Link, Web }
+import ./words { Spot }
 
 // Why a scene is set aside, and for how many days, counting the day itself.
 pub table Reason | days: Int {
@@ -79,6 +81,14 @@ pub fn Notebook.apply(edit self, change: Change) {
     @shortlist.entries.has(pin) or (change is :shortlist(:unpin(named)) and named.has(pin))
   }
 
+  // While a pin stays, what she has written on it only changes where she writes over it.
+  claim every pin: Pin, spot: Spot {
+    if @shortlist.entries.has(pin) and not (old @shortlist).words_on(pin).at(spot).is_empty() {
+      @shortlist.words_on(pin).at(spot) == (old @shortlist).words_on(pin).at(spot)
+        or (change is :shortlist(:write(named, place, _)) and named == pin and place == spot)
+    }
+  }
+
   match change {
     :strike(link) => @strike(link)
     :set_aside(scene, reason, today) => @set_aside(scene, reason, today)
@@ -100,14 +110,30 @@ fn Notebook.load(edit self, file: Notebook) {
     @is_resting(scene, day) == ((old self).is_resting(scene, day) or file.is_resting(scene, day))
   }
 
+  // A rest keeps the date and the reason that she gave it.
+  claim every scene: Text {
+    @rests.get(scene) == (old @rests).get(scene) or @rests.get(scene) == file.rests.get(scene)
+  }
+
   claim every subject: Text, word: Text {
     has_word(@own, subject, word)
       == (has_word(old @own, subject, word) or has_word(file.own, subject, word))
   }
 
+  claim @shortlist.is_loaded(old @shortlist, file.shortlist)
+
   @struck += file.struck.filter(link => not @has_struck(link))
   @rests = merged_rests(Map(), file.rests, @rests)
-  for subject, words in file.own { @associate(subject, words) }
+  for subject, words in file.own {
+    invariant every other: Text, word: Text {
+      has_word(@own, other, word)
+        == (has_word(old @own, other, word)
+          or (not _rest.has(other) and has_word(file.own, other, word)))
+    }
+
+    @associate(subject, words)
+  }
+
   @shortlist.load(file.shortlist)
 }
 

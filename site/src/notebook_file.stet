@@ -7,7 +7,12 @@ const mark = "Visual Metaphor Finder notebook"
 
 data NotebookFile is Json { kind: Text, notebook: Notebook }
 
-pub fn file_text(notebook: Notebook) -> Text { json.encode(NotebookFile { kind: mark, notebook }) }
+pub fn file_text(notebook: Notebook) -> Text {
+  // A file that she saves is accepted, and gives back the whole of her notebook.
+  claim if notebook.is_well_formed() { notebook_in_file(result) == notebook }
+
+  json.encode(NotebookFile { kind: mark, notebook })
+}
 
 // This is none unless all of the text is a notebook that this page could have saved.
 pub fn notebook_in_file(text: Str) -> Notebook? {

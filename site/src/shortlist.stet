@@ -169,20 +169,23 @@ spec fn is_restored(now: Entry?, removed: Entry, newer: Words) -> Bool {
 
 // A file's pins go in as if she had unpinned them and pressed Undo.
 pub fn Shortlist.load(edit self, file: Shortlist) {
-  claim every pin: Pin {
-    if file.entries.has(pin) {
-      is_restored(@entries.get(pin), file.entries[pin], (old self).words_on(pin))
-    } else {
-      @entries.get(pin) == (old @entries).get(pin)
-    }
-  }
-
-  claim every pair: Pair {
-    @last_turn(pair) == max((old self).last_turn(pair), file.last_turn(pair))
-  }
+  claim @is_loaded(old self, file)
 
   @put_back(file.entries)
   @last_turns = @later_turns(file)
+}
+
+pub spec fn Shortlist.is_loaded(self, before: Shortlist, file: Shortlist) -> Bool {
+  (every pin: Pin {
+    if file.entries.has(pin) {
+      is_restored(@entries.get(pin), file.entries[pin], before.words_on(pin))
+    } else {
+      @entries.get(pin) == before.entries.get(pin)
+    }
+  })
+    and (every pair: Pair {
+      @last_turn(pair) == max(before.last_turn(pair), file.last_turn(pair))
+    })
 }
 
 // If she unpins some pins and presses Undo, every pin has the place and the words that it had. Only

@@ -16,7 +16,9 @@ pub data Words { texts: Map<Spot, Text> = Map() }
 
 pub fn Words.at(self, spot: Spot) -> Text { @texts.get(spot) else "" }
 
-pub fn Words.fit(self) -> Bool { @texts.all((spot, text) => text.char_count() <= spot.limit()) }
+pub fn Words.fit(self) -> Bool {
+  @texts.all((spot, text) => text.char_count() <= spot.limit())
+}
 
 pub fn Words.write(edit self, spot: Spot, text: Str) {
   // The limits are written out, so that a slip in them can't change these claims too.
