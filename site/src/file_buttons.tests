@@ -213,6 +213,7 @@ test "a blank notebook's file is accepted, and takes nothing away" {
 }
 
 test "a load keeps what she has done here, and its notice counts only the file" {
+  set_time_limit(120s)
   file = save(open_with_her_work())
   tab = open_tab("/?linking=true", browser: "laptop")
   link(tab, "budget", "census")
@@ -268,6 +269,31 @@ test "a load leaves her subjects and Chains, even if the file has a subject that
     expect tab.value("Chains") == "wild" and tab.texts(css(".badge")) == ["2"]
     tab.reload()
   }
+}
+
+// The order of her links settles which of two equally good chains is shown.
+test "her links keep their order, even from a subject that JavaScript would sort as a number" {
+  office = open_tab("/?first=zeppelin&second=1984")
+  for subject in ["zeppelin", "1984"] {
+    for word in ["wind", "ship"] { link(office, subject, word) }
+  }
+
+  tab = open_tab("/", browser: "laptop")
+  load(tab, save(office))
+  expect tab.texts(css(".own li :is(span, small)"))
+    == ["zeppelin", "wind, ship", "1984", "wind, ship"]
+}
+
+test "after random use, her file is accepted, and a blank browser has just what she had" {
+  set_time_limit(5m)
+  office = open_with_her_work()
+  office.visit("/?reach=close&linking=true&tab={each("sketches", "shortlist")}")
+  office.run_random_steps(60)
+  office.visit("/")
+  file = save(office)
+  tab = open_tab("/", browser: "laptop")
+  load(tab, file)
+  expect save(tab) == file and scenes(tab) == scenes(office)
 }
 
 test "the notice counts each of her links, and not their subjects" {
