@@ -71,3 +71,64 @@ All of it was on the built page, in Chromium.
   over a reload. Also keeping a subject, and leaving its field in the middle of an edit.
 - **Presses and print:** double clicks, a held Enter, Undo inside an open sketch, and nine roughs
   with long words printed on A4, Letter and sideways.
+
+## 2027-01-09, a second review, of f18d2d4
+
+I looked where the review above didn't. I found one small bug, in how a rough is printed, and no
+lost data or wrong result. The code hasn't changed since that review, so its two bugs are still open.
+
+### Bugs
+
+1. **A printed rough has a cross in place of each link, as if they were all struck out.**
+   - Input: with a blank notebook, open the first card for budget and flood, and print it with
+     Background graphics off, as it is by default. I used Chromium's PDF.
+   - Right answer: each chain's words joined up, as on the screen or the pitch sheet. SPEC.md says
+     that a result's links are shown, and README.md that only what's really struck out is drawn
+     crossed out.
+   - What it did: printed `budget ⊗ deficit ⊗ the leak` and `flood ⊗ the sea`, each down a column,
+     with no lines. On paper, nothing says that the crosses were buttons. With Background graphics
+     on, the lines are printed, with a cross on each.
+
+### For the owner to decide
+
+I saw each of these. None breaks a rule in README.md.
+
+1. **A strike's notice covers an open sketch's buttons.** On a phone (390 × 844), with the sketch
+   scrolled to its end, Undo lies right on top of Print the rough for the notice's ten seconds. A tap
+   that's meant for Print would restore the link. At 1280 × 720 the notice covers Print and Copy
+   notes.
+2. **A link that's said to be removed can go on supporting results.** Link budget to lottery. Then
+   search for lottery, whose own links don't show budget, so add that too, and remove it. The notice
+   says "Removed lottery – budget", but eight chains still begin that way, by the first link. It's
+   the same if she adds and removes a link that the web already has, such as budget – deficit.
+3. **From the keyboard, setting a scene aside loses her place.** After Not today on the eleventh card
+   for budget and flood, Tab goes to the first card, and it takes 85 presses to get back.
+4. **Some subjects can't be kept as she typed them.** "A levels" becomes "levels", with no offer,
+   since an article is always dropped. A pasted "The Department of Government Efficiency" becomes
+   "department of government e". README.md doesn't say that a subject stops at 30 characters.
+5. **The released site only runs at the top of a web server's address.** In a folder, or opened as
+   /index.html, it says "There's nothing at this address". Opened from the disk, it asks to be put on
+   a web server. README.md doesn't say so.
+
+### What I tried
+
+I drove the built page in Chromium. The phone, its touches and composed text were emulated.
+
+- **The Shortlist, the map and open sketches,** against a separate model, after each of 1,174
+  random steps in two tabs, 278 of them on the released site. Every chain was unbroken, unstruck and
+  as good as any, and pins were on hold just when they should be. I read the map by its drawn lines.
+- **Killing the browser** just after a strike, a Restore or a caption: nothing was lost. Also coming
+  Back to the page, or waking a frozen tab, after another tab's strike, and typing a caption while
+  the storage filled up.
+- **Dates:** a page left open over midnight, a change of time zone, and Thai, Persian, Arabic and
+  German browsers.
+- **Text:** dead keys, pinyin and composed words at a label's limit, labels in other scripts or with
+  HTML, and damaged addresses. Tidying a subject twice changes nothing, with any one character below
+  U+20000 in it.
+- **Files** of up to 700 MB, in UTF-16 or Windows-1252, or with one bad byte. Each was refused within
+  2 s.
+- **The drawings:** where each label points, in all 48 scenes. Also printing from dark mode, and with
+  a notice showing.
+- **Touch:** double taps, and tapping Keep or Surprise me in the middle of typing a subject.
+- **Speed,** with 750 pins and 800 strikes: 0.1 s for a key in a caption, 0.2 s for a strike on a
+  card, and 0.4 s for Surprise me.
