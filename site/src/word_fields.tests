@@ -64,6 +64,83 @@ test "a label takes 30 characters and a caption 140, just as she types them" {
   }
 }
 
+const leak = field(1, "Label for the leak")
+const caption = field(1, "Caption")
+const full_label = "The Department of Public Works"
+
+fn open_with_words(target: Str, text: Str) -> BrowserTab {
+  tab = open_tab("/")
+  pin_cards(tab, [boat])
+  tab.paste(target, text)
+  tab
+}
+
+// Selects `count` characters, after the first `skipped`, in the field that has the focus.
+fn select(tab: BrowserTab, skipped: Int, count: Int = 0) {
+  tab.press("home")
+  for _ in 0..skipped { tab.press("right") }
+  for _ in 0..count { tab.press("shift+right") }
+}
+
+fn expect_saved(tab: BrowserTab, target: Str, text: Str) {
+  expect tab.value(target) == text
+  tab.reload()
+  expect tab.value(target) == text
+}
+
+test "a paste that doesn't fit loses its end, and none of her words" {
+  set_time_limit(120s)
+  (text, skipped, count, pasted, expected) = each(
+    (
+      "The Secretary for Transport",
+      27,
+      0,
+      " and the Ministry of Transport",
+      "The Secretary for Transport an",
+    ),
+    ("Taxes", 0, 5, "The Department for Work and Pensions", "The Department for Work and Pe"),
+    ("The Mayor", 4, 0, "Right Honourable Deputy Lord ", "The Right Honourable DepuMayor"),
+  )
+  tab = open_with_words(leak, text)
+  select(tab, skipped, count: count)
+  tab.paste(leak, pasted)
+  expect_saved(tab, leak, expected)
+}
+
+test "a caption is cut in the same way" {
+  tab = open_with_words(caption, "{"a".repeat(130)}end")
+  tab.paste(caption, "0123456789end")
+  expect_saved(tab, caption, "{"a".repeat(130)}end0123456")
+}
+
+test "a key that a full field has no room for changes nothing" {
+  set_time_limit(120s)
+  tab = open_with_words(leak, full_label)
+  for skipped in [0, 15, 30] {
+    select(tab, skipped)
+    tab.press("x")
+    expect tab.value(leak) == full_label
+  }
+
+  expect_saved(tab, leak, full_label)
+}
+
+test "an edit that fits is kept whole, even in a full field" {
+  set_time_limit(120s)
+  tab = open_with_words(leak, full_label)
+  select(tab, 18, count: 6)
+  tab.paste(leak, "🌊".repeat(6))
+  expect_saved(tab, leak, "The Department of 🌊🌊🌊🌊🌊🌊 Works")
+  tab.type(leak, full_label)
+  tab.press("ctrl+a")
+  tab.paste(leak, "Déjà vu 🌊 all over again, Sam!")
+  expect_saved(tab, leak, "Déjà vu 🌊 all over again, Sam!")
+  tab.focus(leak)
+  select(tab, 29, count: 1)
+  tab.press("?")
+  expect_saved(tab, leak, "Déjà vu 🌊 all over again, Sam?")
+}
+
 test "Drawn lately holds every pin of the scene for thirty days, and they keep her words" {
   tab = open_with_her_words()
   press_on_pin(tab, 1, "Drawn lately")
