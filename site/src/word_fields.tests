@@ -1,3 +1,4 @@
+import random
 import test_tabs { BoundingBox, BrowserTab, css, open_tab, wait }
 import ./app { titles }
 import ./shortlist_view {
@@ -139,6 +140,41 @@ test "an edit that fits is kept whole, even in a full field" {
   select(tab, 29, count: 1)
   tab.press("?")
   expect_saved(tab, leak, "Déjà vu 🌊 all over again, Sam?")
+}
+
+// There are few characters, so that new text often looks like the old. They differ in how many
+// bytes and how many of the browser's units they take.
+fn drawn_text(edit rng: random.Rng, size: Int) -> List<Char> {
+  List.filled_by(size, _ => ['a', 'a', 'b', ' ', 'é', '🌊'][rng.below(6)])
+}
+
+fn text_of(chars: [Char]) -> Text { chars.map(char => "{char}").join("") }
+
+test "any edit keeps what she hadn't selected, and adds as much of its start as there's room for" {
+  set_time_limit(120s)
+  (target, limit, seed) = each((leak, 30, 1), (leak, 30, 2), (leak, 30, 3), (caption, 140, 4))
+  var rng = random.new(seed), held = drawn_text(edit rng, limit - 2)
+  tab = open_with_words(target, text_of(held))
+  var from = held.size
+  for _ in 0..12 {
+    // Sometimes she goes on from where the last edit should have left the caret.
+    var to = from
+    if rng.below(3) > 0 {
+      from = rng.below(held.size + 1)
+      to = min(held.size, from + [0, 0, 1, 5, 30][rng.below(5)])
+      select(tab, from, count: to - from)
+    }
+
+    is_typed = rng.below(3) == 0
+    added = if is_typed { List.filled(1, 'a') } else { drawn_text(edit rng, 1 + rng.below(9)) }
+    if is_typed { tab.press("a") } else { tab.paste(target, text_of(added)) }
+    room = limit - (held.size - (to - from))
+    held = held[..from] + added.first_items(room) + held[to..]
+    from += min(room, added.size)
+    expect tab.value(target) == text_of(held)
+  }
+
+  expect_saved(tab, target, text_of(held))
 }
 
 test "Drawn lately holds every pin of the scene for thirty days, and they keep her words" {
