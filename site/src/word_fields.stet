@@ -30,12 +30,25 @@ view LabelField(rough: Rough, part: Text, blank: Str, ...label) {
 view WordField(rough: Rough, spot: Spot, ...input) {
   live text = rough.words.at(spot)
 
-  // The browser counts an emoji as two, so its own limit is only used once the field is full.
+  fn retype(typed: Str, event: TextEvent) {
+    (_, caret) = event.selection else panic("a text field reports its selection")
+    desk.write(rough.pin, spot, fitted(@text, typed, caret, spot.limit()))
+  }
+
+  // Taking a key back afterward would come to the same, but would end the browser's own Undo.
+  fn refuse_if_full(event: TextEvent) {
+    only_adds = event.input_type is "insertText" | "insertFromPaste"
+      and event.selection is some((start, end))
+      and start == end
+    if only_adds and @text.char_count() >= spot.limit() { event.prevent_default() }
+  }
+
+  // There's no maxlength, since the browser counts an emoji as two.
   <input
     autocomplete="off"
-    maxlength={if @text.char_count() >= spot.limit() { some(spot.limit()) } else { none }}
     value={@text}
-    on.input={desk.write(rough.pin, spot, fitted(@text, value, spot.limit()))}
+    on.beforeinput={refuse_if_full(event)}
+    on.input={retype(value, event)}
     ...
   />
 }

@@ -126,6 +126,14 @@ test "a key that a full field has no room for changes nothing" {
   expect_saved(tab, leak, full_label)
 }
 
+test "the browser's own Undo still works after keys that there was no room for" {
+  set_time_limit(120s)
+  tab = open_with_words(leak, full_label)
+  tab.press("backspace")
+  for key in ["x", "y", "ctrl+z"] { tab.press(key) }
+  expect_saved(tab, leak, full_label)
+}
+
 test "an edit that fits is kept whole, even in a full field" {
   set_time_limit(120s)
   tab = open_with_words(leak, full_label)
