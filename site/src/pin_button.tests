@@ -1,10 +1,15 @@
-import test_tabs { BrowserTab, css, open_tab }
+import test_tabs { BrowserTab, css, open_tab, wait }
 import ./app { titles }
+import ./shortlist_view { pin_cards, show_shortlist }
+import ./word_fields { field }
 
 with test_tabs
 
 const boat = "Bailing out a leaking boat"
 const dike = "The boy with his finger in the dike"
+const tightrope = "Walking a tightrope"
+const eggs = "All the eggs in one basket"
+const notice = css(".toast")
 const on_board = css(".board .pin-button")
 
 pub fn pinned_cards(tab: BrowserTab) -> List<Text> {
@@ -45,4 +50,59 @@ test "a pin that couldn't be saved gets a notice, since the board covers the pag
   tab.set_storage_full(true)
   tab.click(on_board)
   expect tab.has_text(css("[data-kind=warning]"), "Pinned “{boat}”. This couldn't be saved")
+}
+
+fn captions(tab: BrowserTab) -> List<Text> { tab.texts(css("figcaption")) }
+
+fn open_with_two_pairs() -> BrowserTab {
+  tab = open_tab("/")
+  pin_cards(tab, [boat, dike, tightrope])
+  tab.type(field(1, "Label for the leak"), "Pensions")
+  tab.type(field(1, "Caption"), "First draft")
+  tab.visit("/?first=election&second=drought")
+  pin_cards(tab, [eggs])
+  tab.visit("/")
+  tab
+}
+
+test "a double click on Pinned leaves her pin, its words and the pairs as they were" {
+  set_time_limit(120s)
+  tab = open_with_two_pairs()
+  tab.double_click("Pin: {boat}")
+  expect pinned_cards(tab) == [boat, dike, tightrope] and tab.count(notice) == 0
+  show_shortlist(tab)
+  for _ in 0..2 {
+    expect tab.texts(css(".pair h2")) == ["election and drought", "budget and flood"]
+    expect titles(tab) == [eggs, boat, dike, tightrope] and captions(tab) == ["First draft"]
+    expect tab.texts(css(".pair:last-child .pin:first-child .label.first text")) == ["Pensions"]
+    tab.reload()
+  }
+}
+
+test "once an unpinning's notice has gone or been replaced, Pin makes a new pin" {
+  set_time_limit(120s)
+  tab = open_with_two_pairs()
+  tab.click("Pin: {boat}")
+  expect tab.count(notice) == 1
+  match each("waits", "dismisses", "strikes") {
+    "waits" => wait(11s)
+    "dismisses" => tab.click("Dismiss")
+    else => tab.click("Strike out flood – rain")
+  }
+
+  pin_cards(tab, [boat])
+  expect tab.texts(css(".pair h2")) == ["budget and flood", "election and drought"]
+  expect titles(tab) == [dike, tightrope, boat, eggs] and captions(tab).is_empty()
+  expect tab.value(field(3, "Label for the leak")) == ""
+}
+
+test "after Unpin all, Pin brings back one with its words, and Undo the others" {
+  tab = open_tab("/")
+  pin_cards(tab, [boat, dike, tightrope])
+  for at, text in ["One", "Two", "Three"] { tab.type(field(at + 1, "Caption"), text) }
+  tab.click("Unpin all for budget and flood")
+  pin_cards(tab, [dike])
+  expect titles(tab) == [dike] and captions(tab) == ["Two"]
+  tab.click("Undo")
+  expect titles(tab) == [boat, dike, tightrope] and captions(tab) == ["One", "Two", "Three"]
 }
