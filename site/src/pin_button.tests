@@ -1,3 +1,4 @@
+import random
 import test_tabs { BrowserTab, css, open_tab, wait }
 import ./app { titles }
 import ./shortlist_view { pin_cards, show_shortlist }
@@ -105,4 +106,73 @@ test "after Unpin all, Pin brings back one with its words, and Undo the others" 
   expect titles(tab) == [dike] and captions(tab) == ["Two"]
   tab.click("Undo")
   expect titles(tab) == [boat, dike, tightrope] and captions(tab) == ["One", "Two", "Three"]
+}
+
+// A pin for budget and flood. `turn` is the step that made it.
+data Pinned { title: Text, turn: Int, caption: Text = "" }
+
+// `unpinned` has what the notice could put back, and `others` the other pair's pins.
+data Model {
+  pins: List<Pinned> = [],
+  unpinned: List<Pinned> = [],
+  others: List<Text> = [],
+  is_first: Bool = false,
+}
+
+fn Model.press(edit self, title: Text, turn: Int) {
+  if @pins.find_where(it => it.title == title) is some(at) {
+    @unpinned = [@pins.remove(at)]
+  } else if @unpinned.find_where(it => it.title == title) is some(at) {
+    @pins.push(@unpinned.remove(at))
+  } else {
+    @pins.push(Pinned { title, turn })
+    @is_first = true
+  }
+}
+
+test "however she pins and unpins, a pin keeps its place and words for as long as its notice shows" {
+  set_time_limit(120s)
+  var rng = random.new(each(0..6)), model = Model {}
+  (tab, other) = (open_tab("/?reach=close"), open_tab("/?first=election&second=drought"))
+  other_cards = titles(other)
+  cards = titles(tab).first_items(3).list()
+  for turn in 0..24 {
+    roll = rng.below(12)
+    if roll < 6 {
+      title = cards[rng.below(cards.size)]
+      tab.click("Sketches")
+      tab.click("Pin: {title}")
+      model.press(title, turn)
+    } else if roll < 8 and not model.pins.is_empty() {
+      at = rng.below(model.pins.size)
+      model.pins[at].caption = "{turn}"
+      tab.type(
+        css("[aria-label='budget and flood'] .pin:nth-child({at + 1}) [aria-label=Caption]"),
+        "{turn}",
+      )
+    } else if roll == 8 and not model.pins.is_empty() {
+      tab.click("Unpin all for budget and flood")
+      model.unpinned = replace(edit model.pins, [])
+    } else if roll == 9 and not model.unpinned.is_empty() {
+      tab.click("Undo")
+      model.pins += replace(edit model.unpinned, [])
+    } else if roll == 10 {
+      wait(11s)
+      model.unpinned = []
+    } else if roll == 11 {
+      title = other_cards[model.others.size]
+      other.click("Pin: {title}")
+      model.others.push(title)
+      model.is_first = false
+    }
+
+    // A session is too short for a notice to go, unless she waits for that.
+    wait(300ms)
+    show_shortlist(tab)
+    model.pins.sort_by(it => it.turn)
+    own = model.pins.map(it => it.title)
+    expect titles(tab) == if model.is_first { own + model.others } else { model.others + own }
+    expect captions(tab) == model.pins.map(it => it.caption).filter(it => not it.is_empty())
+    expect tab.count(notice) == min(1, model.unpinned.size)
+  }
 }

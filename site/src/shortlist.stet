@@ -207,6 +207,35 @@ pub fn after_undo(start: Shortlist, pins: List<Pin>) -> Shortlist {
   shortlist
 }
 
+// If she unpins some pins and pins one of them again, it's as it was, and no pair has moved. As
+// above, only its claims matter.
+pub fn after_pinning_again(
+  start: Shortlist,
+  pins: List<Pin>,
+  pin: Pin,
+  lead: Text,
+  now: Int,
+) -> Shortlist {
+  require pins.has(pin) and start.entries.has(pin)
+  claim result.entries.get(pin)?.turn == start.entries[pin].turn
+  claim result.entries.get(pin)?.lead == start.entries[pin].lead
+  claim every spot: Spot {
+    result.words_on(pin).at(spot) == start.words_on(pin).at(spot)
+  }
+
+  claim every other: Pin {
+    other == pin
+      or result.entries.get(other) == if pins.has(other) { none } else { start.entries.get(other) }
+  }
+
+  claim every pair: Pair { result.last_turn(pair) == start.last_turn(pair) }
+
+  var shortlist = start
+  shortlist.apply(:unpin(pins))
+  shortlist.apply(:pin(pin, lead, now))
+  shortlist
+}
+
 // The pairs that have pins. The one that she last pinned for is first.
 pub fn Shortlist.pairs(self) -> List<Pair> {
   claim every pair: Pair {

@@ -40,6 +40,17 @@ test "Undo puts pins back in their places, whatever has been pinned since" {
   expect listed(shortlist) == [dike, boat, ark]
 }
 
+// Two browsers can give out the same turn, and a load then brings both together.
+test "pins and pairs with the same turn keep their order when one is unpinned and put back" {
+  var shortlist = Shortlist()
+  for pin in [dike, eggs, boat] { shortlist.load(with_pins(Shortlist(), [pin])) }
+  (before, pins) = (listed(shortlist), [each(dike, eggs, boat)])
+  removed = shortlist.entries_of(pins)
+  shortlist.apply(:unpin(pins))
+  shortlist.apply(:put_back(removed))
+  expect listed(shortlist) == before
+}
+
 test "merging keeps what each tab has pinned and unpinned, in the order that she did it" {
   base = with_pins(Shortlist(), [dike])
   var mine = with_pins(base, [eggs, boat], now: 2000)
