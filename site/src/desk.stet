@@ -11,7 +11,7 @@ import ./pins { Pin }
 import ./removal { Removal }
 import ./scenes { Scene }
 import ./search { Brief, Metaphor }
-import ./shortlist { Entries }
+import ./shortlist { Entries, pinning }
 import ./subjects { Vocabulary }
 import ./web { Link }
 import ./wording { load_notice, removal_notice, strike_notice, unpin_notice }
@@ -31,6 +31,9 @@ var last_seen: Text? = none
 
 // What the notice that's showing would put back, if it's about her own links.
 var undoable: Removal? = none
+
+// What it would put back, if it's about her pins.
+var unpinned = Entries()
 
 pub live notebook = @saved.value
 pub live is_unreadable = @saved.is_unreadable
@@ -149,7 +152,9 @@ fn remove_links(subject: Str, words: [Text]) -> Removal {
 
 // `lead` is the subject that's in the first field.
 pub fn pin(chosen: Pin, lead: Str) {
-  save(:shortlist(:pin(chosen, lead, Clock.now().ms())))
+  is_last_unpinned = @unpinned.keys() == [chosen]
+  save(:shortlist(pinning(chosen, lead, Clock.now().ms(), edit @unpinned)))
+  if is_last_unpinned { withdraw_undo() }
   if @is_unsaved {
     toasts.show("Pinned “{scene_title(chosen.scene)}”. {unsaved_notice}", kind: :warning)
   }
@@ -167,8 +172,7 @@ pub fn load(file: Notebook) {
   save(:load(file))
 
   // An Undo from before the load could take back part of what the file has brought.
-  offer_undo.stop()
-  @undoable = none
+  withdraw_undo()
 
   (text, kind) = with_warning(load_notice(file, @notebook, @today))
   toasts.show(text, kind: kind, duration: 10s)
@@ -186,8 +190,10 @@ action offer_undo(notice: Text, undo: Undo) {
 
   (text, kind) = with_warning(notice)
   @undoable = if undo is :put_back(removal) { removal } else { none }
+  @unpinned = if undo is :pin_again(entries) { entries } else { Entries() }
   is_pressed = await toasts.show_with_button(text, "Undo", kind: kind)
   @undoable = none
+  still_unpinned = replace(edit @unpinned, Entries())
   if not is_pressed { return }
   match undo {
     :restore(link) => undo_strike(link)
@@ -196,8 +202,14 @@ action offer_undo(notice: Text, undo: Undo) {
       if earlier is some(rest) { save(:set_aside(scene, rest.reason, rest.since)) }
     }
     :put_back(removal) => save(:associate(removal.subject, removal.words))
-    :pin_again(entries) => save(:shortlist(:put_back(entries)))
+    :pin_again(_) => save(:shortlist(:put_back(still_unpinned)))
   }
+}
+
+fn withdraw_undo() {
+  offer_undo.stop()
+  @undoable = none
+  @unpinned = Entries()
 }
 
 // This has a name of its own, so that a claim can tell Undo from the Restore button.

@@ -85,9 +85,10 @@ test "once an unpinning's notice has gone or been replaced, Pin makes a new pin"
   tab = open_with_two_pairs()
   tab.click("Pin: {boat}")
   expect tab.count(notice) == 1
-  match each("waits", "dismisses", "strikes") {
+  match each("waits", "dismisses", "strikes", "reloads") {
     "waits" => wait(11s)
     "dismisses" => tab.click("Dismiss")
+    "reloads" => tab.reload()
     else => tab.click("Strike out flood – rain")
   }
 
@@ -106,6 +107,17 @@ test "after Unpin all, Pin brings back one with its words, and Undo the others" 
   expect titles(tab) == [dike] and captions(tab) == ["Two"]
   tab.click("Undo")
   expect titles(tab) == [boat, dike, tightrope] and captions(tab) == ["One", "Two", "Three"]
+}
+
+test "Undo leaves alone a pin that she has already brought back and reworded" {
+  tab = open_tab("/")
+  pin_cards(tab, [boat, dike])
+  for at, text in ["One", "Two"] { tab.type(field(at + 1, "Caption"), text) }
+  tab.click("Unpin all for budget and flood")
+  pin_cards(tab, [dike])
+  tab.type(field(1, "Caption"), "")
+  tab.click("Undo")
+  expect titles(tab) == [boat, dike] and captions(tab) == ["One"]
 }
 
 // A pin for budget and flood. `turn` is the step that made it.

@@ -5,6 +5,7 @@ import json { Json }
 // in.
 pub type Pair { pub readonly one: Text, pub readonly other: Text }
 pub Pair is Json
+pub Pair is Ordered
 
 pub fn Pair.new(first: Str, second: Str) -> Pair {
   if first <= second {
@@ -19,6 +20,7 @@ pub data Seat { subject: Text, part: Text }
 
 pub type Pin { pub readonly scene: Text, pub readonly pair: Pair, one_part: Text, other_part: Text }
 pub Pin is Json
+pub Pin is Ordered
 
 pub fn Pin.new(scene: Str, first: Seat, second: Seat) -> Pin {
   claim result.scene == scene and result.pair == Pair(first.subject, second.subject)

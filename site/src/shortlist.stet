@@ -26,6 +26,19 @@ pub type PinChange =
   | put_back(Entries)
   | write(Pin, Spot, Text)
 
+// What pressing Pin does. `unpinned` has the pins that an Undo is on offer for. If this is one of
+// them it's put back, and is no longer that Undo's to put back.
+pub fn pinning(pin: Pin, lead: Str, now: Int, edit unpinned: Entries) -> PinChange {
+  claim (old unpinned).has(pin) or result == :pin(pin, lead, now)
+  claim every other: Pin {
+    unpinned.get(other) == if other == pin { none } else { (old unpinned).get(other) }
+  }
+
+  var again = Entries()
+  again[pin] = unpinned.swap_remove(pin) else return :pin(pin, lead, now)
+  :put_back(again)
+}
+
 pub fn Shortlist.new() -> Shortlist { Shortlist {} }
 
 pub fn Shortlist.apply(edit self, change: PinChange) {
@@ -230,13 +243,14 @@ pub fn after_pinning_again(
 
   claim every pair: Pair { result.last_turn(pair) == start.last_turn(pair) }
 
-  var shortlist = start
+  var shortlist = start, unpinned = start.entries_of(pins)
   shortlist.apply(:unpin(pins))
-  shortlist.apply(:pin(pin, lead, now))
+  shortlist.apply(pinning(pin, lead, now, edit unpinned))
   shortlist
 }
 
-// The pairs that have pins. The one that she last pinned for is first.
+// The pairs that have pins. The one that she last pinned for is first. Here and below, a tie isn't
+// left to the order of `entries`, which changes when a pin is put back.
 pub fn Shortlist.pairs(self) -> List<Pair> {
   claim every pair: Pair {
     result.has(pair) == (any pin, _ in @entries { pin.pair == pair })
@@ -245,7 +259,7 @@ pub fn Shortlist.pairs(self) -> List<Pair> {
   claim result.all_distinct(pair => pair)
   claim every i in 1..result.size { @last_turn(result[i - 1]) >= @last_turn(result[i]) }
 
-  Set.of(@entries.keys().map(pin => pin.pair)).keys().sorted_by(pair => -@last_turn(pair))
+  Set.of(@entries.keys().map(pin => pin.pair)).keys().sorted_by(pair => (-@last_turn(pair), pair))
 }
 
 // A pair's pins, in the order that she pinned them.
@@ -254,7 +268,7 @@ pub fn Shortlist.pins_of(self, pair: Pair) -> List<Pin> {
   claim result.all_distinct(pin => pin)
   claim every i in 1..result.size { @entries[result[i - 1]].turn <= @entries[result[i]].turn }
 
-  @entries.keys().filter(pin => pin.pair == pair).sorted_by(pin => @entries[pin].turn)
+  @entries.keys().filter(pin => pin.pair == pair).sorted_by(pin => (@entries[pin].turn, pin))
 }
 
 // A pair's subjects, the way round that she had them for the first of its pins.
