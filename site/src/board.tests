@@ -96,3 +96,16 @@ test "any rough fits one sheet either way up, and the page is printed again once
     tab.set_printing(false)
   }
 }
+
+test "a printed rough has no crosses, and on the screen each link still has its own" {
+  crosses = css(".board .strike svg")
+  tab = open_tab("/")
+  tab.click("Open: {boat}")
+  tab.set_printing(true)
+  expect stops(tab) == ["budget", "deficit", "the leak", "flood", "the sea"]
+  expect not tab.is_visible(crosses)
+  tab.set_printing(false)
+  expect tab.bounding_boxes(crosses).size == 3
+  strike(tab, "budget – deficit")
+  expect not stops(tab).has("deficit")
+}
