@@ -32,4 +32,14 @@
 }
 
 .strike :global(svg) { width: 0.65rem; height: 0.65rem; stroke-width: 3 }
-.strike:is(:hover, :focus-visible) span { scale: 1.35; background: var(--tone); color: var(--sheet) }
+
+@media screen {
+  .strike:is(:hover, :focus-visible) span { scale: 1.35; background: var(--tone); color: var(--sheet) }
+}
+
+/* On paper a link is just its line. That's a border here, since backgrounds may not be printed. */
+@media print {
+  .strike { background: none }
+  .strike span { width: 0; height: 100%; border-radius: 0; transition: none }
+  .strike :global(svg) { display: none }
+}

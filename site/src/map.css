@@ -39,3 +39,9 @@ h2 { height: 2.2rem; overflow: hidden; color: var(--tone); font-size: 1.5rem; wh
 
 .lines path, .node > :global(*) > :global(*), .scenes li { transition: opacity 0.15s }
 path.dim, li.dim, .node.dim > :global(*) > :global(*) { opacity: 0.22 }
+
+/* A word's background hides the line that runs under it, which would otherwise cross it out. */
+@media print {
+  .name { print-color-adjust: exact }
+  .node :global(.strike) { visibility: hidden }
+}
