@@ -1,4 +1,4 @@
-import test_tabs { BrowserTab, css, open_tab }
+import test_tabs { BrowserTab, css, open_tab, wait }
 import ./app { titles }
 
 with test_tabs
@@ -108,4 +108,27 @@ test "a printed rough has no crosses, and on the screen each link still has its 
   expect tab.bounding_boxes(crosses).size == 3
   strike(tab, "budget – deficit")
   expect not stops(tab).has("deficit")
+}
+
+fn scroll_to_end(tab: BrowserTab) {
+  tab.scroll_by(css(".board fieldset"), 0.0, 5000.0)
+  wait(1s)
+}
+
+test "a strike's notice is in sight, and clear of the buttons at the sketch's end" {
+  set_time_limit(120s)
+  (width, height) = each((1280, 720), (390, 844))
+  tab = open_tab("/")
+  tab.resize(width, height)
+  tab.click("Open: {boat}")
+  strike(tab, "budget – deficit")
+  scroll_to_end(tab)
+  notice = tab.bounding_box(css(".toast"))
+  expect notice.y >= 0.0 and notice.y + notice.height <= F64(height)
+  buttons = tab.bounding_boxes(css(".board footer button"))
+  expect buttons.size == 4 and not buttons.any(it => it.overlaps(notice))
+  tab.click("Print the rough")
+  expect not stops(tab).has("deficit")
+  tab.click("Undo")
+  expect stops(tab).has("deficit")
 }
