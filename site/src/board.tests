@@ -132,3 +132,62 @@ test "a strike's notice is in sight, and clear of the buttons at the sketch's en
   tab.click("Undo")
   expect stops(tab).has("deficit")
 }
+
+fn expect_clear_of_notices(tab: BrowserTab, controls: Str, window_height: Int) {
+  boxes = tab.bounding_boxes(css(controls))
+  for notice in tab.bounding_boxes(css(".toast")) {
+    expect notice.y >= 0.0 and notice.y + notice.height <= F64(window_height)
+    expect not boxes.any(it => it.overlaps(notice))
+  }
+}
+
+// A warning makes a notice taller, and Copy notes adds a second.
+test "in any window, the sketch can be scrolled until every control is clear of every notice" {
+  set_time_limit(120s)
+  controls = ".board :is(header, .easel, footer) :is(button, label)"
+  (width, height) = each((320, 568), (390, 844), (844, 390), (1024, 768), (1280, 720))
+  tab = open_tab("/")
+  tab.resize(width, height)
+  tab.click("Open: {boat}")
+  for link in ["budget – deficit", "flood – the sea"] {
+    strike(tab, link)
+    scroll_to_end(tab)
+    expect_clear_of_notices(tab, controls, height)
+    tab.set_storage_full(true)
+  }
+
+  tab.click("Copy notes")
+  scroll_to_end(tab)
+  expect tab.count(css(".toast")) == 2
+  expect_clear_of_notices(tab, controls, height)
+}
+
+test "an ordinary notice doesn't move the sketch's buttons, so a double click lands twice" {
+  set_time_limit(120s)
+  pin = css(".board .pin-button")
+  (width, height) = each((390, 844), (1280, 720), (1280, 1000))
+  tab = open_tab("/")
+  tab.resize(width, height)
+  tab.click("Open: {boat}")
+  scroll_to_end(tab)
+  tab.click(pin)
+  before = tab.bounding_box(pin).y
+  tab.click(pin)
+  wait(1s)
+  expect tab.bounding_box(pin).y == before
+  expect_clear_of_notices(tab, ".board footer button", height)
+  tab.click(pin)
+  tab.double_click(pin)
+  expect tab.texts(pin) == ["Pinned"] and tab.count(css(".toast")) == 0
+}
+
+test "on a phone, the page too can be scrolled until its last buttons are clear of a notice" {
+  set_time_limit(120s)
+  tab = open_tab("/?reach=close")
+  tab.resize(390, 844)
+  tab.set_storage_full(each(false, true))
+  tab.click("Strike out ceiling – the dike")
+  tab.scroll_by(css(".metaphor:last-child footer"), 0.0, 5000.0)
+  wait(1s)
+  expect_clear_of_notices(tab, "main button", 844)
+}
