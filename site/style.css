@@ -22,6 +22,9 @@ p { margin: 0 }
 
 .page { max-width: 78rem; margin-inline: auto; padding: 1rem clamp(0.9rem, 3vw, 2rem) 4rem }
 
+/* The page's last buttons can be scrolled clear of a notice, even one with a warning. */
+@media screen { .page { padding-bottom: 10rem } }
+
 /* An open dialog is printed in place of the page, which would still take up blank sheets. */
 @media print { .page:has(> dialog[open]) > :is(header, main) { display: none } }
 

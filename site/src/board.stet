@@ -1,6 +1,7 @@
 // The drawing board: one scene at full size, with every way to cast the subjects in it.
 import browser
 import icons { Icon }
+import page
 import widgets/dialog { Dialog }
 import widgets/toasts
 import ./card { SetAside }
@@ -10,6 +11,10 @@ import ./pin_button { PinButton, PinMark }
 import ./search { Brief, Metaphor }
 import ./sketch { LabeledSketch }
 import ./wording { casting_name, casting_length, notes }
+
+// The height in pixels of a notice of three lines. There's always room for one, so that it moves
+// nothing when it comes or goes.
+const usual_notice = 84.0
 
 fn parts_of(casting: Casting) -> (Text, Text) {
   (casting.first.part.name, casting.second.part.name)
@@ -31,7 +36,21 @@ pub view Board(brief: Brief, metaphor: Metaphor, on.close) {
   live casting = metaphor.castings.first_where(it => @chosen == parts_of(it)) else metaphor.best()
   live scene = metaphor.scene
 
-  <Dialog class="board" aria-label={@scene.title} on.close={on.close()}>
+  // Notices lie over the foot of the window, so the board ends above them.
+  var notices_height = usual_notice
+  task measure_notices {
+    await page.watch_rect(
+      ".toasts:has(.toast)",
+      box => @notices_height = max(usual_notice, box?.height else 0.0),
+    )
+  }
+
+  <Dialog
+    class="board"
+    style.--notices="{@notices_height}px"
+    aria-label={@scene.title}
+    on.close={on.close()}
+  >
     <header>
       <div>
         <h2>{@scene.title}</h2>
