@@ -242,6 +242,32 @@ test "an older file doesn't write over her newer words, and she's told so" {
   expect pitch(tab).contains("Caption: Second thoughts")
 }
 
+test "a caption that's only a space is blank to a load, here or in the file" {
+  set_time_limit(120s)
+  only_counts = "Loaded 0 struck links, 0 links of your own, 1 pin and 0 scenes set aside."
+  tab = open_tab("/")
+  pin_cards(tab, [boat])
+  tab.type(field(1, "Caption"), "First draft")
+  first = save(tab)
+  show_shortlist(tab)
+  tab.type(field(1, "Caption"), " ")
+  second = save(tab)
+  for file in [first, second] {
+    load(tab, file)
+    expect notice(tab) == only_counts
+    tab.click("Dismiss")
+    show_shortlist(tab)
+    expect tab.value(field(1, "Caption")) == "First draft"
+  }
+
+  tab.type(field(1, "Caption"), "Second draft")
+  load(tab, first)
+  expect notice(tab)
+    == "{only_counts} Where the file words a pin differently, the words that were here have been kept."
+  show_shortlist(tab)
+  expect tab.value(field(1, "Caption")) == "Second draft"
+}
+
 test "a load that couldn't be stored is merged with what another tab saves" {
   file = save(open_with_her_work())
   (one, other) = (open_tab("/", browser: "laptop"), open_tab("/", browser: "laptop"))
