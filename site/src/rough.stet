@@ -6,7 +6,7 @@ import ./following { Standing }
 import ./pins { Pin, Seat }
 import ./scenes { Scene }
 import ./shortlist { Shortlist }
-import ./words { Spot, Words }
+import ./words { Spot, Words, is_blank }
 
 pub data Rough { key pin: Pin, first: Seat, second: Seat, words: Words, standing: Standing }
 
@@ -47,8 +47,8 @@ pub fn Rough.labels(self) -> List<PartLabel> {
 pub fn Rough.caption(self) -> Text? { @written(:caption) }
 
 fn Rough.written(self, spot: Spot) -> Text? {
-  text = Text(unicode.trim(@words.at(spot)))
-  if text.is_empty() { none } else { text }
+  text = @words.at(spot)
+  if is_blank(text) { none } else { Text(unicode.trim(text)) }
 }
 
 // A rough on the pitch sheet.

@@ -2,7 +2,7 @@
 import json { Json }
 import ./merging { gathered, later }
 import ./pins { Pair, Pin }
-import ./words { Spot, Words }
+import ./words { Spot, Words, is_blank }
 
 // `turn` gives a pin its place among the others. It's the time of pinning in milliseconds, so that
 // two tabs agree on the order, or later if the clock has been put back. `lead` is the subject that
@@ -175,8 +175,8 @@ spec fn is_restored(now: Entry?, removed: Entry, newer: Words) -> Bool {
   now is some(entry)
     and entry.turn == removed.turn
     and (every spot: Spot {
-      entry.words.at(spot)
-        == if newer.at(spot).is_empty() { removed.words.at(spot) } else { newer.at(spot) }
+      (hers, older) = (newer.at(spot), removed.words.at(spot))
+      entry.words.at(spot) == if is_blank(hers) and not older.is_empty() { older } else { hers }
     })
 }
 

@@ -1,4 +1,5 @@
 // What she has written on one pin.
+import unicode
 import ./merging { gathered, later }
 
 pub const label_length = 30
@@ -10,6 +11,9 @@ pub type Spot = label(part: Text) | caption
 pub fn Spot.limit(self) -> Size {
   if self == :caption { caption_length } else { label_length }
 }
+
+// Words that are only spaces are kept as she typed them, but count as none.
+pub fn is_blank(text: Str) -> Bool { unicode.trim(text).is_empty() }
 
 // A spot that she has left empty has no entry.
 pub data Words { texts: Map<Spot, Text> = Map() }
