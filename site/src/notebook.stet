@@ -7,7 +7,7 @@ import ./merging { are_rests_merged, are_words_merged, has_word, is_kept, merged
 import ./pins { Pin }
 import ./shortlist { PinChange, Shortlist }
 import ./web { Link, Web }
-import ./words { Spot }
+import ./words { Spot, is_blank }
 
 // Why a scene is set aside, and for how many days, counting the day itself.
 pub table Reason | days: Int {
@@ -81,11 +81,14 @@ pub fn Notebook.apply(edit self, change: Change) {
     @shortlist.entries.has(pin) or (change is :shortlist(:unpin(named)) and named.has(pin))
   }
 
-  // While a pin stays, what she has written on it only changes where she writes over it.
+  // While a pin stays, what she has written on it only changes where she writes over it, or where
+  // a load or an Undo fills in mere spaces.
   claim every pin: Pin, spot: Spot {
     if @shortlist.entries.has(pin) and not (old @shortlist).words_on(pin).at(spot).is_empty() {
       @shortlist.words_on(pin).at(spot) == (old @shortlist).words_on(pin).at(spot)
         or (change is :shortlist(:write(named, place, _)) and named == pin and place == spot)
+        or (change is :load(_) | :shortlist(:put_back(_))
+          and is_blank((old @shortlist).words_on(pin).at(spot)))
     }
   }
 

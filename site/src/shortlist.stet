@@ -52,11 +52,13 @@ pub fn Shortlist.apply(edit self, change: PinChange) {
     }
   }
 
-  // While a pin stays, what she has written on it only changes where she writes over it.
+  // While a pin stays, what she has written on it only changes where she writes over it, or where
+  // an Undo fills in mere spaces.
   claim every pin: Pin, spot: Spot {
     if @entries.has(pin) and not (old self).words_on(pin).at(spot).is_empty() {
       @words_on(pin).at(spot) == (old self).words_on(pin).at(spot)
         or (change is :write(named, place, _) and named == pin and place == spot)
+        or (change is :put_back(_) and is_blank((old self).words_on(pin).at(spot)))
     }
   }
 
@@ -167,7 +169,7 @@ fn Shortlist.put_back(edit self, removed: Entries) {
       }
     }
 
-    @entries[pin] = Entry { ..entry, words: entry.words.merged(Words {}, @words_on(pin)) }
+    @entries[pin] = Entry { ..entry, words: @words_on(pin).filled_from(entry.words) }
   }
 }
 

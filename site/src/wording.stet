@@ -11,6 +11,7 @@ import ./rough { PartLabel, Pitched }
 import ./scenes { Scene }
 import ./search { Brief }
 import ./web { Link }
+import ./words { is_blank }
 
 pub fn link_name(link: Link) -> Text { "{link.from.label()} – {link.to.label()}" }
 
@@ -105,7 +106,9 @@ pub fn load_notice(file: Notebook, loaded: Notebook, today: Date) -> Text {
   resting = file.resting(today).size.with_noun("scene", "scenes")
   counts = "Loaded {struck}, {own} of your own, {pinned} and {resting} set aside."
   has_all_words = pins.all((pin, entry) => {
-    entry.words.texts.all((spot, text) => loaded.shortlist.words_on(pin).at(spot) == text)
+    entry.words.texts.all(
+      (spot, text) => is_blank(text) or loaded.shortlist.words_on(pin).at(spot) == text
+    )
   })
 
   if has_all_words { return counts }

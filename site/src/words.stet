@@ -42,6 +42,26 @@ pub fn Words.write(edit self, spot: Spot, text: Str) {
   }
 }
 
+// These words, with those of `older` wherever these are blank.
+pub fn Words.filled_from(self, older: Words) -> Words {
+  claim every spot: Spot {
+    takes_older = is_blank(@at(spot)) and not older.at(spot).is_empty()
+    result.at(spot) == if takes_older { older.at(spot) } else { @at(spot) }
+  }
+
+  Words {
+    texts: gathered(older.texts.keys() + @texts.keys(), spot => {
+      text = if is_blank(@at(spot)) and not older.at(spot).is_empty() {
+        older.at(spot)
+      } else {
+        @at(spot)
+      }
+
+      if text.is_empty() { none } else { some(text) }
+    }),
+  }
+}
+
 // These words and `theirs` both began as `base`. Each label and the caption is merged by itself.
 pub fn Words.merged(self, base: Words, theirs: Words) -> Words {
   claim every spot: Spot {
