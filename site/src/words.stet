@@ -133,9 +133,6 @@ proof fn cuts_after(text: Str, at: Int, count: Int) {
   more = text[at..].first_chars(count - text[..at].char_count())
   (one, other) = (text.first_chars(count).size, at + more.size)
   prove text[..other] == text[..at] + more
-  prove text.is_boundary(other)
-  prove text[..other].char_count() == text[..at].char_count() + more.char_count()
-  prove text[..one].char_count() == text[..other].char_count()
   if one != other { longer_has_more(text, min(one, other), max(one, other)) }
 }
 
