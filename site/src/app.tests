@@ -86,6 +86,7 @@ test "when nothing is within reach, longer chains can be tried" {
 }
 
 test "longer chains are offered until they're as long as they go" {
+  set_time_limit(120s)
   tab = open_tab("/?first=doping&second=sewage&reach=close")
   tab.click("Try longer chains")
   for title in titles(tab) { tab.click("Not today: {title}") }

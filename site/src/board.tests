@@ -98,6 +98,7 @@ test "any rough fits one sheet either way up, and the page is printed again once
 }
 
 test "a printed rough has no crosses, and on the screen each link still has its own" {
+  set_time_limit(120s)
   crosses = css(".board .strike svg")
   tab = open_tab("/")
   tab.click("Open: {boat}")

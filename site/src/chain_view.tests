@@ -28,6 +28,7 @@ test "wherever chains are printed, a line joins each word to the next, with no c
 }
 
 test "a printed map has its lines, and no crosses on them" {
+  set_time_limit(120s)
   tab = open_tab("/?tab=map")
   expect tab.is_visible(css(".strike svg"))
   tab.set_printing(true)

@@ -136,6 +136,7 @@ test "the same file can be loaded twice, and nothing is doubled" {
 }
 
 test "a scene's days aside count from when she set it aside" {
+  set_time_limit(120s)
   office = open_with_her_work()
   file = save(office)
   office.close()

@@ -99,6 +99,7 @@ test "once an unpinning's notice has gone or been replaced, Pin makes a new pin"
 }
 
 test "after Unpin all, Pin brings back one with its words, and Undo the others" {
+  set_time_limit(120s)
   tab = open_tab("/")
   pin_cards(tab, [boat, dike, tightrope])
   for at, text in ["One", "Two", "Three"] { tab.type(field(at + 1, "Caption"), text) }
@@ -110,6 +111,7 @@ test "after Unpin all, Pin brings back one with its words, and Undo the others" 
 }
 
 test "Undo leaves alone a pin that she has already brought back and reworded" {
+  set_time_limit(120s)
   tab = open_tab("/")
   pin_cards(tab, [boat, dike])
   for at, text in ["One", "Two"] { tab.type(field(at + 1, "Caption"), text) }

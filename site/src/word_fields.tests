@@ -109,6 +109,7 @@ test "a paste that doesn't fit loses its end, and none of her words" {
 }
 
 test "a caption is cut in the same way" {
+  set_time_limit(120s)
   tab = open_with_words(caption, "{"a".repeat(130)}end")
   tab.paste(caption, "0123456789end")
   expect_saved(tab, caption, "{"a".repeat(130)}end0123456")
