@@ -6,6 +6,9 @@ with test_tabs
 const boat = "Bailing out a leaking boat"
 const dike = "The boy with his finger in the dike"
 
+// What's inside the margins of Letter and A4, upright and sideways.
+pub const sheets = [(739, 979), (979, 739), (717, 1046), (1046, 717)]
+
 fn stops(tab: BrowserTab) -> List<Text> { tab.texts(css(".board .stop")) }
 
 fn strike(tab: BrowserTab, link: Str) { tab.click(css(".board [aria-label='Strike out {link}']")) }
@@ -75,8 +78,7 @@ test "the rough is printed on one sheet, with no blank ones after it" {
 test "any rough fits one sheet either way up, and the page is printed again once it's closed" {
   set_time_limit(120s)
 
-  // These are Letter and A4, upright and sideways. Doping's chains here have four links.
-  sheets = [(739, 979), (979, 739), (717, 1046), (1046, 717)]
+  // Doping's chains here have four links.
   tab = open_tab("/?first=doping&second=budget&reach=wild&tab={each("sketches", "map")}")
   for scene in [boat, "The tip of the iceberg"] {
     tab.click("Open: {scene}")

@@ -1,5 +1,7 @@
 import test_tabs { BrowserTab, css, open_tab }
 import ./app { titles }
+import ./board { sheets }
+import ./own_links { link }
 
 with test_tabs
 
@@ -98,4 +100,130 @@ test "the map's lines keep apart, and clear of the words, however wide the windo
       }
     }
   }
+}
+
+// A box's edges, with those on the second side mirrored, so that `inner` is always toward the
+// scenes.
+data Edges { outer: F64, inner: F64, top: F64, bottom: F64 }
+
+fn edges_of(tab: BrowserTab, side: Str, selector: Str) -> List<Edges> {
+  tab.bounding_boxes(css(selector)).map(box => {
+    outer = if side == "first" { box.x } else { -box.x - box.width }
+    Edges { outer, inner: outer + box.width, top: box.y, bottom: box.y + box.height }
+  })
+}
+
+fn is_near(one: F64, other: F64) -> Bool { (one - other).abs() < 5.0 }
+
+// Each scene's chain on one side, as she'd read it by following the lines from there to the
+// subject.
+fn traced_chains(tab: BrowserTab, side: Str) -> List<Text> {
+  (subject, heading) =
+    (tab.texts(css(".side.{side} h2"))[0], edges_of(tab, side, ".side.{side} h2")[0])
+  (names, words) = (tab.texts(css(".side.{side} .stop")), edges_of(tab, side, ".side.{side} .name"))
+  lines = edges_of(tab, side, ".side.{side} .lines path")
+  var chains = List<Text>(), followed = Set<Text>()
+  for scene in edges_of(tab, side, ".scenes li") {
+    var x = scene.outer, y = (scene.top + scene.bottom) / 2.0, stops = List<Text>()
+    while not is_near(y, heading.bottom) {
+      arriving = lines.filter(it => is_near(it.inner, x) and is_near(it.bottom, y))
+      expect arriving.size == 1
+      line = arriving[0]
+      at = words.find_where(it => it.top < y < it.bottom and line.outer < it.outer < line.inner)
+        else panic("a line has no word")
+      stops.insert(0, names[at])
+      followed.add("{line.inner} {line.bottom}")
+      (x, y) = (line.outer, line.top)
+    }
+
+    expect heading.outer <= x <= heading.inner
+    chains.push("{subject} – {stops.join(" – ")}")
+  }
+
+  expect followed.size == lines.size and words.size == lines.size
+  chains
+}
+
+// Each scene between its two chains.
+fn traced_rows(tab: BrowserTab) -> List<Text> {
+  (firsts, seconds) = (traced_chains(tab, "first"), traced_chains(tab, "second"))
+  var rows = List<Text>()
+  for at, title in scenes(tab) { rows.push("{firsts[at]} | {title} | {seconds[at]}") }
+  rows
+}
+
+// Prints the map on each kind of sheet. It has to be whole there, and read as it does on the
+// screen.
+fn printed_rows(tab: BrowserTab) -> List<Text> {
+  on_screen = traced_rows(tab)
+  tab.set_printing(true)
+  for (width, height) in sheets {
+    tab.resize(width, height)
+    (page, frame) = (tab.bounding_box(css("html")), tab.bounding_box(css(".scroller")))
+    expect page.height <= F64(height) and not tab.overflows_horizontally(css("html, .side h2"))
+    expect frame.x + frame.width <= F64(width) and frame.y + frame.height - page.y <= F64(height)
+    for box in tab.bounding_boxes(css(".map :is(h2, .name, .lines path, .scenes li)")) {
+      expect frame.x <= box.x and box.x + box.width <= frame.x + frame.width
+      expect frame.y <= box.y and box.y + box.height <= frame.y + frame.height
+    }
+
+    expect traced_rows(tab) == on_screen and not tab.is_visible(css(".strike > *"))
+  }
+
+  tab.set_printing(false)
+  on_screen
+}
+
+const boat = "Bailing out a leaking boat"
+
+test "the map for a budget and a flood is printed whole on one sheet" {
+  set_time_limit(120s)
+  rows = printed_rows(open_tab("/?tab=map"))
+  expect rows.size == 12
+  expect rows[0] == "budget – deficit – the leak | {boat} | flood – the sea"
+  expect rows[8]
+    == "budget – afloat – sinking – the ship | Rearranging the deck chairs | "
+      + "flood – rising water – the sea"
+  expect rows[11]
+    == "budget – treasury – the piggy bank | Raiding the piggy bank | "
+      + "flood – rescue – emergency – the hammer"
+}
+
+test "so is a wide map, with long subjects and far-fetched chains" {
+  set_time_limit(120s)
+  tab = open_tab("/?tab=map&reach=wild&first=artificial+intelligence&second=cost+of+living")
+  rows = printed_rows(tab)
+  expect rows.size == 12
+  expect rows[0].contains("| The balloon and the pin |")
+    and rows[11].contains("| Slicing the pie |")
+  expect rows[10]
+    == "artificial intelligence – bubble – crypto – coin – the coins | "
+      + "Raiding the piggy bank | cost of living – bills – the hammer"
+}
+
+test "so is a map of one scene, while the box for her own links is showing" {
+  set_time_limit(120s)
+  tab = open_tab("/?tab=map")
+  tab.type("First subject", "zeppelin")
+  tab.press("enter")
+  link(tab, "zeppelin", "wind")
+  expect tab.is_visible(css(".own-links"))
+  expect printed_rows(tab) == [
+    "zeppelin – wind – storm – the storm | Head in the sand | flood – sandbag – sand – the sand",
+  ]
+}
+
+test "a map is printed without a link that she has struck out, and is then as it was on the screen" {
+  set_time_limit(120s)
+  tab = open_tab("/?tab=map")
+  tab.click("Strike out budget – deficit")
+  before = tab.bounding_boxes(css(".map .name"))
+  rows = printed_rows(tab)
+  expect rows[0] == "budget – afloat – the boat | {boat} | flood – the sea"
+  expect not rows.any(it => it.contains("budget – deficit"))
+  tab.resize(1280, 800)
+  expect tab.bounding_boxes(css(".map .name")) == before
+  expect tab.bounding_boxes(css(".strike svg")).size == tab.count(css(".lines path"))
+  tab.resize(390, 844)
+  expect tab.overflows_horizontally(css(".scroller"))
 }
