@@ -1,6 +1,8 @@
-import test_tabs { BrowserTab, css, open_tab }
+import random
+import test_tabs { BrowserTab, css, open_blank_tab, open_tab }
 import ./app { titles }
 import ./board { sheets }
+import ./catalog { headlines }
 import ./own_links { link }
 
 with test_tabs
@@ -226,4 +228,52 @@ test "a map is printed without a link that she has struck out, and is then as it
   expect tab.bounding_boxes(css(".strike svg")).size == tab.count(css(".lines path"))
   tab.resize(390, 844)
   expect tab.overflows_horizontally(css(".scroller"))
+}
+
+// The rows that the map should have, going by the cards for the same search.
+fn rows_on_cards(tab: BrowserTab) -> List<Text> {
+  tab.click("Sketches")
+  var rows = List<Text>()
+  for at, title in titles(tab).first_items(12) {
+    card = ".metaphor:nth-child({at + 1})"
+    first = tab.texts(css("{card} .chain.first .stop")).join(" – ")
+    second = tab.texts(css("{card} .chain.second .stop")).join(" – ")
+    rows.push("{first} | {title} | {second}")
+  }
+
+  rows
+}
+
+test "any map is printed whole, with each scene joined to both subjects by just its card's chains" {
+  set_time_limit(120s)
+  var rng = random.new(each(1, 2, 3, 4)), printed = 0
+  tab = open_blank_tab()
+  for reach in ["close", "loose", "wild"] {
+    pair = rng.sample(headlines, 2).map(it => it.replace(" ", "+"))
+    tab.resize(360 + rng.below(1200), 800)
+    tab.visit("/?tab=map&reach={reach}&first={pair[0]}&second={pair[1]}")
+    if scenes(tab).size > 1 { tab.click(css(".side.second .node:last-child .strike")) }
+
+    if scenes(tab).is_empty() { continue }
+    expect printed_rows(tab) == rows_on_cards(tab)
+    printed += 1
+  }
+
+  expect printed >= 2
+}
+
+// The map guesses how wide a subject is, and “щ” is much wider than its guess.
+test "the longest of subjects are printed in full, on either side" {
+  set_time_limit(120s)
+  first = "department of work and welfare"
+  second = each("w", "щ").repeat(30)
+  tab = open_tab("/?tab=map&reach={each("close", "wild")}")
+  for (field, subject, word) in [("First", first, "deficit"), ("Second", second, "rescue")] {
+    tab.type("{field} subject", subject)
+    tab.press("enter")
+    link(tab, subject, word)
+  }
+
+  expect tab.texts(css(".side h2")) == [first, second]
+  expect printed_rows(tab) == rows_on_cards(tab)
 }
