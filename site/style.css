@@ -34,6 +34,18 @@ p { margin: 0 }
   .page:has(.pitch) :not(.pitch, .pitch *, :has(.pitch)) { display: none }
 }
 
+/* A map has one sheet, with no controls, and fills what the page's headings leave of it. */
+@media print {
+  .page:has(.map):not(:has(> dialog[open])) {
+    height: 99vh;
+    padding: 0;
+
+    &, main, [role="tabpanel"] { display: flex; flex: 1; flex-direction: column }
+    .brief, .toolbar { display: none }
+    .tally { margin-block: 0.5rem }
+  }
+}
+
 .masthead {
   display: flex;
   flex-wrap: wrap;

@@ -37,11 +37,39 @@ h2 { height: 2.2rem; overflow: hidden; color: var(--tone); font-size: 1.5rem; wh
 
 .scenes :global(.sketch) { flex: none; width: 72px; height: 45px; border: 0 }
 
-.lines path, .node > :global(*) > :global(*), .scenes li { transition: opacity 0.15s }
-path.dim, li.dim, .node.dim > :global(*) > :global(*) { opacity: 0.22 }
+@media screen {
+  .lines path, .node > :global(*) > :global(*), .scenes li { transition: opacity 0.15s }
+  path.dim, li.dim, .node.dim > :global(*) > :global(*) { opacity: 0.22 }
+}
 
-/* A word's background hides the line that runs under it, which would otherwise cross it out. */
+/* A word's background hides the line that runs under it, which would otherwise cross it out. Some
+   of the cross's room goes after the word, so that a line always shows between a part and its scene. */
 @media print {
   .name { print-color-adjust: exact }
-  .node :global(.strike) { visibility: hidden }
+  .node { padding-inline-end: 0.5rem }
+  .node :global(.strike) { width: 1rem; visibility: hidden }
+}
+
+/* On paper the map is scaled down, as one picture, to the room that's left on the sheet. */
+@media print {
+  .narrow-only { display: none }
+  .scroller { flex: 1; container-type: size; overflow: clip; border: 0; background: none }
+
+  .map {
+    /* These add the padding, the scenes' column, and room for a subject to take a second line. */
+    --width: calc(var(--sides) + 15.5rem);
+    --height: calc(var(--rows) + 6rem);
+
+    /* tan(atan2(a, b)) is a / b, since not every browser can divide by a length. */
+    --scale: min(1, tan(atan2(100cqw, var(--width))), tan(atan2(100cqh, var(--height))));
+
+    align-items: end;
+    width: calc(100% / var(--scale));
+    background: var(--sheet);
+    scale: var(--scale);
+    transform-origin: 0 0;
+  }
+
+  .side { min-width: var(--side) }
+  h2 { height: auto; min-height: 2.2rem; white-space: normal; overflow-wrap: anywhere }
 }

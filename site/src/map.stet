@@ -1,5 +1,6 @@
 // The best results at a glance: scenes down the middle, and a tree of chains from each subject.
 import ./chain_view { StopName, StrikeButton }
+import ./lettering { text_width }
 import ./map_layout { Branch, Column, Tree, lay_out }
 import ./pin_button { PinMark }
 import ./search { Brief, Metaphor }
@@ -10,6 +11,8 @@ const row_height = 54
 
 // The scenes down the middle, and the map's padding.
 const middle_width = 250
+
+const subject_font_size = 24.0
 
 pub view MapView(brief: Brief, metaphors: [Metaphor], on.open: Text) {
   // The rows that are picked out, because the pointer or the focus is on something that they use.
@@ -28,6 +31,8 @@ pub view MapView(brief: Brief, metaphors: [Metaphor], on.open: Text) {
     <div
       class="map"
       style.min-width="{full_width(@firsts.measure()) + full_width(@seconds.measure()) + middle_width}px"
+      style.--sides="{paper_width(brief.first, @firsts) + paper_width(brief.second, @seconds)}px"
+      style.--rows="{metaphors.size * row_height}px"
     >
       <Side
         class="first"
@@ -81,7 +86,7 @@ view Side(brief: Brief, subject: Str, tree: Tree, rows: Int, edit lit: List<Int>
   columns = tree.measure()
   width = full_width(columns)
 
-  <div class="side" style.flex-grow="{width}" ...>
+  <div class="side" style.flex-grow="{width}" style.--side="{paper_width(subject, tree)}px" ...>
     <h2>{subject}</h2>
     <div class="tree" style.height="{rows * row_height}px">
       <svg
@@ -137,6 +142,11 @@ fn curve(columns: [Column], branch: Branch) -> Text {
 }
 
 fn full_width(columns: [Column]) -> Int { columns[columns.size - 1].end }
+
+// On paper a side is wide enough for its subject too, which the screen may cut short.
+fn paper_width(subject: Str, tree: Tree) -> F64 {
+  max(F64(full_width(tree.measure())), text_width(subject) * subject_font_size)
+}
 
 fn percent_of(columns: [Column], units: Int) -> F64 {
   F64(units) * 100.0 / F64(full_width(columns))
