@@ -1,4 +1,4 @@
-import test_tabs { BrowserTab, css, open_tab, wait }
+import test_tabs { BoundingBox, BrowserTab, css, open_tab, wait }
 import ./app { titles }
 
 with test_tabs
@@ -193,4 +193,86 @@ test "on a phone, the page too can be scrolled until its last buttons are clear 
   tab.scroll_by(css(".metaphor:last-child footer"), 0.0, 5000.0)
   wait(1s)
   expect_clear_of_notices(tab, "main button", 844)
+}
+
+const picture = ".board .sketch"
+
+fn bottom_of(box: BoundingBox) -> F64 { box.y + box.height }
+
+// Whether every match is whole, inside the board's border and the window, and not under the footer.
+// Half a pixel is allowed for rounding.
+fn is_in_sight(tab: BrowserTab, selector: Str, window_height: Int) -> Bool {
+  (board, footer) = (tab.bounding_box(css(".board")), tab.bounding_box(css(".board footer")))
+  foot = if selector.contains("footer") {
+    bottom_of(board)
+  } else {
+    min(footer.y, bottom_of(board))
+  }
+
+  tab.bounding_boxes(css(selector)).all(box => {
+    board.x < box.x
+      and box.x + box.width < board.x + board.width
+      and box.y >= max(0.0, board.y + 0.5)
+      and bottom_of(box) <= min(foot + 0.5, F64(window_height))
+  })
+}
+
+fn expect_all_in_sight(tab: BrowserTab, window_height: Int) {
+  expect tab.texts(css(".board footer button"))
+    == ["Drawn lately", "Pin", "Copy notes", "Print the rough"]
+  expect is_in_sight(tab, ".board h2", window_height)
+  expect is_in_sight(tab, picture, window_height)
+  expect is_in_sight(tab, ".board footer button", window_height)
+}
+
+// Scrolls down, a little at a time, and returns false if the target never comes into sight.
+fn scroll_to(tab: BrowserTab, selector: Str, window_height: Int) -> Bool {
+  for _ in 0..40 {
+    if is_in_sight(tab, selector, window_height) { return true }
+    tab.scroll_by(css(".board"), 0.0, 20.0)
+    wait(200ms)
+  }
+
+  false
+}
+
+fn open_boat(width: Int, height: Int) -> BrowserTab {
+  tab = open_tab("/")
+  tab.resize(width, height)
+  tab.click("Open: {boat}")
+  tab
+}
+
+test "a sketch opens with its title, its whole picture and its buttons in sight" {
+  set_time_limit(120s)
+  (width, height) = each((1366, 657), (1280, 720), (1280, 600), (800, 600), (390, 844))
+  expect_all_in_sight(open_boat(width, height), height)
+}
+
+test "where the picture fits, it has its full size" {
+  set_time_limit(120s)
+  (width, height, full_width) = each((1440, 900, 646.0), (390, 844, 316.0))
+  expect open_boat(width, height).bounding_box(css(picture)).width == full_width
+}
+
+test "on a phone that's held sideways, she can scroll to the whole picture, and to each control" {
+  set_time_limit(120s)
+  tab = open_boat(844, 390)
+  expect scroll_to(tab, picture, 390) and tab.count(css(".board label")) == 9
+  for way in 1..=9 {
+    expect scroll_to(tab, ".board label:nth-of-type({way})", 390)
+  }
+
+  expect is_in_sight(tab, ".board footer button", 390)
+}
+
+test "on a laptop, a strike leaves the whole picture in sight, and its notice clear of the buttons" {
+  set_time_limit(120s)
+  tab = open_boat(1366, 657)
+  strike(tab, "budget – deficit")
+  wait(1s)
+  expect_all_in_sight(tab, 657)
+  expect tab.attribute(css(".board .drawing .first"), "data-part") == "boat"
+  expect tab.bounding_box(css(".toast")).overlaps(tab.bounding_box("Undo"))
+  expect_clear_of_notices(tab, ".board footer button", 657)
 }
