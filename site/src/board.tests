@@ -1,3 +1,4 @@
+import random
 import test_tabs { BoundingBox, BrowserTab, css, open_tab, wait }
 import ./app { titles }
 
@@ -199,16 +200,16 @@ const picture = ".board .sketch"
 
 fn bottom_of(box: BoundingBox) -> F64 { box.y + box.height }
 
+// Where what scrolls goes under the footer, or out of the board.
+fn foot_of_view(tab: BrowserTab) -> F64 {
+  min(tab.bounding_box(css(".board footer")).y, bottom_of(tab.bounding_box(css(".board"))) - 1.0)
+}
+
 // Whether every match is whole, inside the board's border and the window, and not under the footer.
 // Half a pixel is allowed for rounding.
 fn is_in_sight(tab: BrowserTab, selector: Str, window_height: Int) -> Bool {
-  (board, footer) = (tab.bounding_box(css(".board")), tab.bounding_box(css(".board footer")))
-  foot = if selector.contains("footer") {
-    bottom_of(board)
-  } else {
-    min(footer.y, bottom_of(board))
-  }
-
+  board = tab.bounding_box(css(".board"))
+  foot = if selector.contains("footer") { bottom_of(board) } else { foot_of_view(tab) }
   tab.bounding_boxes(css(selector)).all(box => {
     board.x < box.x
       and box.x + box.width < board.x + board.width
@@ -225,15 +226,15 @@ fn expect_all_in_sight(tab: BrowserTab, window_height: Int) {
   expect is_in_sight(tab, ".board footer button", window_height)
 }
 
-// Scrolls down, a little at a time, and returns false if the target never comes into sight.
+// Scrolls down just far enough to show the target's foot, and tells whether it's then all in sight.
 fn scroll_to(tab: BrowserTab, selector: Str, window_height: Int) -> Bool {
-  for _ in 0..40 {
-    if is_in_sight(tab, selector, window_height) { return true }
-    tab.scroll_by(css(".board"), 0.0, 20.0)
-    wait(200ms)
+  hidden = bottom_of(tab.bounding_box(css(selector))) - foot_of_view(tab)
+  if hidden > 0.0 {
+    tab.scroll_by(css(".board"), 0.0, hidden.round())
+    wait(1s)
   }
 
-  false
+  is_in_sight(tab, selector, window_height)
 }
 
 fn open_boat(width: Int, height: Int) -> BrowserTab {
@@ -275,4 +276,85 @@ test "on a laptop, a strike leaves the whole picture in sight, and its notice cl
   expect tab.attribute(css(".board .drawing .first"), "data-part") == "boat"
   expect tab.bounding_box(css(".toast")).overlaps(tab.bounding_box("Undo"))
   expect_clear_of_notices(tab, ".board footer button", 657)
+}
+
+// The picture keeps its shape, and only has less than its column's width if that wouldn't fit.
+fn expect_no_needless_shrinking(tab: BrowserTab, window_height: Int) {
+  (box, easel) = (tab.bounding_box(css(picture)), tab.bounding_box(css(".easel")))
+  workings = tab.bounding_box(css(".workings"))
+  column = if workings.x > easel.x { workings.x - easel.x - 24.0 } else { easel.width }
+  expect (box.height - framed_height(box.width)).abs() < 0.5
+  top = if window_height >= 600 { box.y } else { tab.bounding_box(css(".board")).y + 1.0 }
+  room = foot_of_view(tab) - top
+  if framed_height(column) <= room {
+    expect (box.width - column).abs() < 0.5
+  } else {
+    expect box.height >= room - 26.0
+  }
+}
+
+fn framed_height(width: F64) -> F64 { (width - 4.0) * 242.0 / 320.0 + 4.0 }
+
+// Titles wrap differently, and so do the buttons.
+test "in any window, any sketch's whole picture can be seen at once, and is as large as will fit" {
+  set_time_limit(120s)
+  var rng = random.new(each(1, 2, 3, 4))
+  tab = open_tab("/?reach=wild")
+  for (lowest, highest) in [(600, 660), (660, 780), (780, 1100), (260, 420), (420, 600)] {
+    (width, height) = (320 + rng.below(1200), lowest + rng.below(highest - lowest))
+    tab.resize(width, height)
+    tab.click("Open: {rng.sample(titles(tab), 1)[0]}")
+    expect_no_needless_shrinking(tab, height)
+    if height >= 600 { expect_all_in_sight(tab, height) }
+    expect scroll_to(tab, picture, height)
+    tab.press("escape")
+  }
+}
+
+test "an open picture follows the window's size, up to the very height at which it fits" {
+  set_time_limit(120s)
+  tab = open_boat(1280, 800)
+  for (width, height) in [
+    (1280, 756), (1280, 755), (320, 600), (832, 600), (833, 600), (1280, 599),
+  ] {
+    tab.resize(width, height)
+    wait(1s)
+    expect_no_needless_shrinking(tab, height)
+    if height >= 600 { expect_all_in_sight(tab, height) }
+  }
+}
+
+// The boat's ways to cast it run on below its picture, and the dike's don't.
+test "in a low window, she can't scroll past a picture that's beside its chains" {
+  set_time_limit(120s)
+  tab = open_tab("/")
+  tab.resize(909, 531)
+  tab.click("Open: {each(boat, dike)}")
+  scroll_to_end(tab)
+  expect is_in_sight(tab, picture, 531)
+}
+
+test "a tall notice, or two, still leaves the whole picture in sight" {
+  set_time_limit(120s)
+  (width, height) = each((1366, 657), (800, 600))
+  tab = open_boat(width, height)
+  tab.set_storage_full(true)
+  tab.click(css(".board .pin-button"))
+  tab.click("Copy notes")
+
+  // A test's click scrolls the board first, though a real one doesn't.
+  tab.scroll_by(css(".board"), 0.0, -5000.0)
+  wait(1s)
+  expect tab.count(css(".toast")) == 2 and is_in_sight(tab, picture, height)
+  expect_clear_of_notices(tab, ".board footer button", height)
+}
+
+// These are larger windows with the page enlarged. In the narrow one the buttons take three rows.
+test "in a tiny window, she can scroll to a picture that's worth seeing, and to the buttons" {
+  set_time_limit(120s)
+  (width, height) = each((320, 300), (480, 256))
+  tab = open_boat(width, height)
+  expect scroll_to(tab, picture, height) and tab.bounding_box(css(picture)).height >= 100.0
+  tab.click("Copy notes")
+  expect tab.copied() is not none
 }
