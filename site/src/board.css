@@ -24,6 +24,37 @@ small { flex: none; color: var(--pencil) }
   footer { position: sticky; bottom: 0; margin-top: 0.5rem; padding-block: 0.75rem; background: var(--sheet) }
 }
 
+/* The picture has the board's greatest height, less its border and what's above and below. */
+@media screen {
+  .board {
+    --above: calc(var(--header) + 2.5rem);
+    --below: var(--footer);
+    --room: calc(100dvh - var(--notices) - 2rem - 2px - var(--above) - var(--below));
+
+    /* That's the picture's shape, inside a frame of 2px. */
+    --widest: calc((var(--room) - 4px) * 320 / 242 + 4px);
+  }
+
+  /* One that fits keeps its size. One that doesn't gives up twice its excess, until it has 2rem to spare. */
+  .easel > :global(.sketch) { justify-self: center; width: min(100%, max(2 * var(--widest) - 100%, var(--widest) - 2rem)) }
+}
+
+/* In a low window the title can scroll away. */
+@media screen and (height < 600px) { .board { --above: 0px } }
+
+/* If the chains are beside it, the picture then stops at the top, so she can't scroll past it. A
+   margin below would push it on at the very end. */
+@media screen and (height < 600px) and (width > 52rem) {
+  .easel > :global(.sketch) { position: sticky; top: -1.5rem }
+  .easel, footer { margin-block: 0 }
+}
+
+/* Here the buttons would leave the picture next to no room, so they scroll too. */
+@media screen and (height <= 256px), screen and (height <= 360px) and (width <= 360px) {
+  .board { --below: 0px }
+  footer { position: static }
+}
+
 @media screen and (max-width: 52rem), print and (orientation: portrait) {
   .easel { grid-template-columns: 1fr }
 }

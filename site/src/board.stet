@@ -45,9 +45,22 @@ pub view Board(brief: Brief, metaphor: Metaphor, on.close) {
     )
   }
 
+  // The picture has the room that's left between these two, which wrap in a narrow window.
+  var header_height = 0.0
+  task measure_header {
+    await page.watch_rect(".board > header", box => @header_height = box?.height else 0.0)
+  }
+
+  var footer_height = 0.0
+  task measure_footer {
+    await page.watch_rect(".board > footer", box => @footer_height = box?.height else 0.0)
+  }
+
   <Dialog
     class="board"
     style.--notices="{@notices_height}px"
+    style.--header="{@header_height}px"
+    style.--footer="{@footer_height}px"
     aria-label={@scene.title}
     on.close={on.close()}
   >
