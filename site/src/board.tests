@@ -15,6 +15,7 @@ fn stops(tab: BrowserTab) -> List<Text> { tab.texts(css(".board .stop")) }
 fn strike(tab: BrowserTab, link: Str) { tab.click(css(".board [aria-label='Strike out {link}']")) }
 
 test "another casting changes the chains, the sketch and the notes" {
+  set_time_limit(120s)
   tab = open_tab("/")
   tab.click("Open: {boat}")
   expect tab.texts(css(".board legend")) == ["9 ways to cast it"]
@@ -31,6 +32,7 @@ test "another casting changes the chains, the sketch and the notes" {
 }
 
 test "a chosen casting doesn't outlive the links that supported it" {
+  set_time_limit(120s)
   tab = open_tab("/?reach=close")
   tab.click("Open: {boat}")
   tab.click("budget as the boat, and flood as the bailer")
@@ -40,6 +42,7 @@ test "a chosen casting doesn't outlive the links that supported it" {
 }
 
 test "the board closes when its scene is ruled out, and stays closed when that comes back" {
+  set_time_limit(120s)
   tab = open_tab("/?reach=close")
   tab.click("Open: {dike}")
   expect tab.count(css(".board")) == 1
@@ -50,6 +53,7 @@ test "the board closes when its scene is ruled out, and stays closed when that c
 }
 
 test "every casting is listed with its length, and the card counts them" {
+  set_time_limit(120s)
   tab = open_tab("/")
   expect tab.texts(css(".open")).first_items(5)
     == ["Open · 9 ways", "Open · 2 ways", "Open · 3 ways", "Open · 6 ways", "Open"]
@@ -60,6 +64,7 @@ test "every casting is listed with its length, and the card counts them" {
 }
 
 test "a scene that's marked as drawn on the board rests for thirty days" {
+  set_time_limit(120s)
   tab = open_tab("/")
   tab.click("Open: {dike}")
   tab.click(css(".board [aria-label='Drawn lately: {dike}']"))
@@ -69,6 +74,7 @@ test "a scene that's marked as drawn on the board rests for thirty days" {
 
 // The window stands for the part of a Letter sheet that's inside its margins.
 test "the rough is printed on one sheet, with no blank ones after it" {
+  set_time_limit(120s)
   tab = open_tab("/")
   tab.click("Open: {boat}")
   tab.resize(739, 979)

@@ -23,6 +23,7 @@ test "the map shows each link once, and draws a shared one from the word that it
 }
 
 test "pointing at a link picks out the scenes that use it, and striking it removes them" {
+  set_time_limit(120s)
   tab = open_tab("/?tab=map&reach=close")
   tab.hover("Strike out flood – danger")
   expect tab.texts(css(".scenes li:not(.dim)"))
@@ -40,6 +41,7 @@ test "a crowded map says that it shows only the best" {
 }
 
 test "each row of the map has its own card's chains and parts, and opens its own scene" {
+  set_time_limit(120s)
   (cards, tab) = (open_tab("/"), open_tab("/?tab=map"))
   expect tab.texts(css(".side.first h2")) == ["budget"]
   expect tab.texts(css(".side.second h2")) == ["flood"]

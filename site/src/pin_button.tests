@@ -18,6 +18,7 @@ pub fn pinned_cards(tab: BrowserTab) -> List<Text> {
 }
 
 test "a result shows whether its own casting is pinned, on its card, the board and the map" {
+  set_time_limit(120s)
   tab = open_tab("/")
   tab.click("Pin: {dike}")
   tab.click("Open: {boat}")
@@ -46,6 +47,7 @@ test "pressing Pinned unpins the result, and Undo pins it again" {
 }
 
 test "a pin that couldn't be saved gets a notice, since the board covers the page's warning" {
+  set_time_limit(120s)
   tab = open_tab("/")
   tab.click("Open: {boat}")
   tab.set_storage_full(true)

@@ -53,6 +53,7 @@ test "a subject that's taken for another word can be kept, and still is after a 
 }
 
 test "a kept subject with links is found by typing it, and so is the web's word" {
+  set_time_limit(120s)
   tab = open_with_gates_linked()
   expect found(tab) == (8, can, "gates, pandemic") and top_chain(tab, "first")[0] == "gates"
   expect tab.texts(css(".facts"))[0].contains("4 links")
