@@ -31,6 +31,14 @@ test "another casting changes the chains, the sketch and the notes" {
     """
 }
 
+test "she's told when the notes are copied" {
+  set_time_limit(120s)
+  tab = open_tab("/")
+  tab.click("Open: {boat}")
+  tab.click("Copy notes")
+  expect tab.is_visible("The notes are copied.")
+}
+
 test "a chosen casting doesn't outlive the links that supported it" {
   set_time_limit(120s)
   tab = open_tab("/?reach=close")

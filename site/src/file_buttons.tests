@@ -35,7 +35,7 @@ fn open_with_her_work() -> BrowserTab {
   tab
 }
 
-fn save(tab: BrowserTab) -> Text {
+pub fn save(tab: BrowserTab) -> Text {
   tab.click(notebook_tab)
   tab.click("Save to a file")
   tab.downloads().last()?.text() else panic("nothing was downloaded")
@@ -46,7 +46,7 @@ fn scenes(tab: BrowserTab) -> List<Text> {
   titles(tab)
 }
 
-fn load(tab: BrowserTab, contents: [u8], name: Str = "notebook.json") {
+pub fn load(tab: BrowserTab, contents: [u8], name: Str = "notebook.json") {
   tab.click(notebook_tab)
   tab.add_file(name, "application/json", contents)
   tab.type(css("input[type=file]"), name)

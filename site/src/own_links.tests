@@ -1,5 +1,6 @@
 import test_tabs { BrowserTab, css, open_tab }
 import ./app { titles, top_chain }
+import ./subject_field { enter }
 
 with test_tabs
 
@@ -55,6 +56,22 @@ test "her own link leads back to her subject too, and goes when she removes it" 
   tab.click("Sketches")
   expect tab.count(css("[aria-label='Strike out gridlock – bus lanes']")) == 0
   expect not titles(tab).is_empty()
+}
+
+test "a link that she has added from both ends stays in use until she has removed both" {
+  by_budget = css(".chain.first li:nth-child(2) [aria-label='Strike out lottery – budget']")
+  tab = open_tab("/?linking=true")
+  link(tab, "budget", "lottery")
+  enter(tab, "First", "lottery")
+  link(tab, "lottery", "budget")
+  expect tab.count(by_budget) == 8
+  tab.click("Remove: budget")
+  expect tab.is_visible("Removed lottery – budget.") and tab.count(by_budget) == 8
+  tab.click(css("[role=tab]:last-child"))
+  expect tab.texts(css(".own li :is(span, small)")) == ["budget", "lottery"]
+  tab.click("Remove your links from budget")
+  tab.click("Sketches")
+  expect tab.count(by_budget) == 0 and not titles(tab).is_empty()
 }
 
 test "Undo puts back the links that she removed, and keeps one that she has added since" {

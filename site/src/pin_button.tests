@@ -1,7 +1,8 @@
 import random
 import test_tabs { BrowserTab, css, open_tab, wait }
 import ./app { titles }
-import ./shortlist_view { pin_cards, show_shortlist }
+import ./file_buttons { load, save }
+import ./shortlist_view { pin_cards, press_on_pin, show_shortlist }
 import ./word_fields { field }
 
 with test_tabs
@@ -191,4 +192,40 @@ test "however she pins and unpins, a pin keeps its place and words for as long a
     expect captions(tab) == model.pins.map(it => it.caption).filter(it => not it.is_empty())
     expect tab.count(notice) == min(1, model.unpinned.size)
   }
+}
+
+// Pins the boat and the dike, gives them these captions, and unpins the boat.
+fn open_with_boat_unpinned(texts: [Str]) -> BrowserTab {
+  tab = open_tab("/")
+  pin_cards(tab, [boat, dike])
+  for at, text in texts { tab.type(field(at + 1, "Caption"), text) }
+  press_on_pin(tab, 1, "Unpin")
+  tab
+}
+
+test "a second unpinning takes the place of the first, for Undo and for Pin" {
+  tab = open_with_boat_unpinned(["One", "Two"])
+  press_on_pin(tab, 1, "Unpin")
+  expect tab.count(notice) == 1 and tab.is_visible("Unpinned “{dike}”.")
+  tab.click("Undo")
+  expect titles(tab) == [dike] and captions(tab) == ["Two"]
+  pin_cards(tab, [boat])
+  expect titles(tab) == [dike, boat] and captions(tab) == ["Two"]
+}
+
+test "pinning another card leaves an unpinning's notice, and its Undo" {
+  tab = open_with_boat_unpinned(["One"])
+  pin_cards(tab, [tightrope])
+  expect tab.count(notice) == 1 and tab.is_visible("Unpinned “{boat}”.")
+  tab.click("Undo")
+  expect titles(tab) == [boat, dike, tightrope] and tab.value(field(1, "Caption")) == "One"
+}
+
+test "a load ends an unpinning's notice, even if the file is blank, so Pin makes a new pin" {
+  file = save(open_tab("/", browser: "blank"))
+  tab = open_with_boat_unpinned(["One"])
+  load(tab, file)
+  expect tab.count(notice) == 1 and tab.is_visible("Loaded the file, but there's nothing in it.")
+  pin_cards(tab, [boat])
+  expect titles(tab) == [dike, boat] and captions(tab).is_empty()
 }

@@ -3,7 +3,7 @@ import test_tabs { BrowserTab, css, open_tab }
 import ./notebook { Notebook }
 import ./pins { Pin, Seat }
 import ./shortlist_view { open_with_three_pins, pin_cards, press_on_pin }
-import ./word_fields { open_with_her_words }
+import ./word_fields { field, open_with_her_words }
 
 with test_tabs
 
@@ -57,6 +57,26 @@ test "the pitch sheet and its text have her labels, her caption and both chains"
 
     3. Bailing out a leaking boat
     Sketch with the leak labeled “budget”, the sea labeled “flood”.
+    budget → deficit → the leak
+    flood → the sea
+    """
+}
+
+test "the text gives the subjects' labels first, and then the others in the scene's order" {
+  tab = open_tab("/")
+  pin_cards(tab, [boat])
+  for (part, text) in [("boat", "City Hall"), ("bailer", "The Mayor"), ("leak", "Pensions")] {
+    tab.type(field(1, "Label for the {part}"), text)
+  }
+
+  open_pitch(tab)
+  tab.click("Copy as text")
+  expect tab.is_visible("The pitch sheet is copied.")
+  expect tab.copied() == """
+    Roughs for budget and flood
+
+    1. Bailing out a leaking boat
+    Sketch with the leak labeled “Pensions”, the sea labeled “flood”, the bailer labeled “The Mayor”, the boat labeled “City Hall”.
     budget → deficit → the leak
     flood → the sea
     """

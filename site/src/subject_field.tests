@@ -193,6 +193,12 @@ test "a name that's spelled like a word of the web needs a longer one" {
   expect_unlinked(tab, "ice agents")
 }
 
+test "an article is dropped with no offer, even from a name that needs it" {
+  tab = open_tab("/")
+  enter(tab, "First", "A levels")
+  expect_unlinked(tab, "levels")
+}
+
 test "each offer is just under its own field, on a desk and on a phone" {
   tab = open_tab("/?first=artificial-intelligence&second=conspiracy+theories")
   for width in [1280, 720, 360] {
