@@ -6,16 +6,18 @@ import time { Date }
 import widgets/toasts
 import ./catalog { catalog, scene_title }
 import ./following { Standing }
-import ./notebook { Change, Notebook, Reason, Rest }
+import ./notebook { Change, Notebook, Reason }
 import ./pins { Pin }
 import ./removal { Removal }
 import ./scenes { Scene }
 import ./search { Brief, Metaphor }
-import ./shortlist { Entries, pinning }
 import ./subjects { Vocabulary }
+import ./undo { Undo, pinning }
 import ./web { Link }
 import ./wording { load_notice, removal_notice, strike_notice, unpin_notice }
 import ./words { Spot }
+
+part undo_notice
 
 const slot_key = "notebook"
 const unsaved_notice = "This couldn't be saved, and may be lost when you leave."
@@ -28,12 +30,6 @@ live other_tabs = storage.watch(slot_key, on.outside_change: catch_up())
 
 // What was stored when this tab last looked. Its unsaved changes are whatever differs from this.
 var last_seen: Text? = none
-
-// What the notice that's showing would put back, if it's about her own links.
-var undoable: Removal? = none
-
-// What it would put back, if it's about her pins.
-var unpinned = Entries()
 
 pub live notebook = @saved.value
 pub live is_unreadable = @saved.is_unreadable
@@ -110,7 +106,7 @@ fn notebook_in(text: Text?) -> Notebook? { json.try_decode<Notebook>(try text) }
 pub fn strike(link: Link, brief: Brief?) {
   before = brief.map(it => metaphors_for(it).size) else 0
   save(:strike(link))
-  offer_undo(strike_notice(link, brief.map(it => before - metaphors_for(it).size)), :restore(link))
+  offer_undo(strike_notice(link, brief.map(it => before - metaphors_for(it).size)), :strike(link))
 }
 
 pub fn restore(link: Link) {
@@ -123,7 +119,7 @@ pub fn set_aside(scene: Scene, reason: Reason) {
   @today = day
   earlier = save(:set_aside(scene.id, reason, day)).rests.get(scene.id)
   until = if reason == :drawn { "for {reason.days} days" } else { "until tomorrow" }
-  offer_undo("“{scene.title}” is set aside {until}.", :rest_as_before(scene.id, earlier))
+  offer_undo("“{scene.title}” is set aside {until}.", :setting_aside(scene.id, earlier))
 }
 
 pub fn bring_back(scene: Str) { save(:bring_back(scene)) }
@@ -135,26 +131,24 @@ pub fn choose_links(subject: Str, words: [Text]) {
   dropped = shown.filter(word => not words.has(word))
   if dropped.is_empty() { return }
   removal = remove_links(subject, dropped)
-  offer_undo(removal_notice(removal), :put_back(removal))
+  offer_undo(removal_notice(removal), :removal(removal))
 }
 
 pub fn forget(subject: Str) {
   words = copy (@notebook.own.get(subject) else return)
-  offer_undo("Removed your links from {subject}.", :put_back(remove_links(subject, words)))
+  offer_undo("Removed your links from {subject}.", :removal(remove_links(subject, words)))
 }
 
 // Returns all that Undo should now put back.
 fn remove_links(subject: Str, words: [Text]) -> Removal {
-  removal = Removal { subject, words }.after(@undoable, @notebook.words_for(subject))
+  removal = Removal { subject, words }.after(removal_on_offer(), @notebook.words_for(subject))
   save(:dissociate(subject, words))
   removal
 }
 
 // `lead` is the subject that's in the first field.
 pub fn pin(chosen: Pin, lead: Str) {
-  is_last_unpinned = @unpinned.keys() == [chosen]
-  save(:shortlist(pinning(chosen, lead, Clock.now().ms(), edit @unpinned)))
-  if is_last_unpinned { withdraw_undo() }
+  pin_or_put_back(chosen, lead)
   if @is_unsaved {
     toasts.show("Pinned “{scene_title(chosen.scene)}”. {unsaved_notice}", kind: :warning)
   }
@@ -164,7 +158,7 @@ pub fn write(on_pin: Pin, spot: Spot, text: Str) { save(:shortlist(:write(on_pin
 
 pub fn unpin(pins: [Pin]) {
   removed = save(:shortlist(:unpin(pins))).shortlist.entries_of(pins)
-  offer_undo(unpin_notice(pins), :pin_again(removed))
+  offer_undo(unpin_notice(pins), :unpinning(removed))
 }
 
 pub fn load(file: Notebook) {
@@ -181,36 +175,3 @@ pub fn load(file: Notebook) {
 fn with_warning(notice: Text) -> (Text, toasts.Kind) {
   if @is_unsaved { ("{notice} {unsaved_notice}", :warning) } else { (notice, :info) }
 }
-
-type Undo = restore(Link) | rest_as_before(Text, Rest?) | put_back(Removal) | pin_again(Entries)
-
-// Only the latest change has a toast, so that a run of them doesn't bury the results.
-action offer_undo(notice: Text, undo: Undo) {
-  restart if running
-
-  (text, kind) = with_warning(notice)
-  @undoable = if undo is :put_back(removal) { removal } else { none }
-  @unpinned = if undo is :pin_again(entries) { entries } else { Entries() }
-  is_pressed = await toasts.show_with_button(text, "Undo", kind: kind)
-  @undoable = none
-  still_unpinned = replace(edit @unpinned, Entries())
-  if not is_pressed { return }
-  match undo {
-    :restore(link) => undo_strike(link)
-    :rest_as_before(scene, earlier) => {
-      bring_back(scene)
-      if earlier is some(rest) { save(:set_aside(scene, rest.reason, rest.since)) }
-    }
-    :put_back(removal) => save(:associate(removal.subject, removal.words))
-    :pin_again(_) => save(:shortlist(:put_back(still_unpinned)))
-  }
-}
-
-fn withdraw_undo() {
-  offer_undo.stop()
-  @undoable = none
-  @unpinned = Entries()
-}
-
-// This has a name of its own, so that a claim can tell Undo from the Restore button.
-fn undo_strike(link: Link) { restore(link) }

@@ -2,6 +2,7 @@
 import json { Json }
 import ./merging { gathered, later }
 import ./pins { Pair, Pin }
+import ./undo { Undo, pinning }
 import ./words { Spot, Words, is_blank }
 
 // `turn` gives a pin its place among the others. It's the time of pinning in milliseconds, so that
@@ -25,19 +26,6 @@ pub type PinChange =
   | unpin(List<Pin>)
   | put_back(Entries)
   | write(Pin, Spot, Text)
-
-// What pressing Pin does. `unpinned` has the pins that an Undo is on offer for. If this is one of
-// them it's put back, and is no longer that Undo's to put back.
-pub fn pinning(pin: Pin, lead: Str, now: Int, edit unpinned: Entries) -> PinChange {
-  claim (old unpinned).has(pin) or result == :pin(pin, lead, now)
-  claim every other: Pin {
-    unpinned.get(other) == if other == pin { none } else { (old unpinned).get(other) }
-  }
-
-  var again = Entries()
-  again[pin] = unpinned.swap_remove(pin) else return :pin(pin, lead, now)
-  :put_back(again)
-}
 
 pub fn Shortlist.new() -> Shortlist { Shortlist {} }
 
@@ -176,6 +164,7 @@ fn Shortlist.put_back(edit self, removed: Entries) {
 spec fn is_restored(now: Entry?, removed: Entry, newer: Words) -> Bool {
   now is some(entry)
     and entry.turn == removed.turn
+    and entry.lead == removed.lead
     and (every spot: Spot {
       (hers, older) = (newer.at(spot), removed.words.at(spot))
       entry.words.at(spot) == if is_blank(hers) and not older.is_empty() { older } else { hers }
@@ -245,9 +234,9 @@ pub fn after_pinning_again(
 
   claim every pair: Pair { result.last_turn(pair) == start.last_turn(pair) }
 
-  var shortlist = start, unpinned = start.entries_of(pins)
+  var shortlist = start, offered: Undo? = Undo.unpinning(start.entries_of(pins))
   shortlist.apply(:unpin(pins))
-  shortlist.apply(pinning(pin, lead, now, edit unpinned))
+  shortlist.apply(pinning(pin, lead, now, edit offered))
   shortlist
 }
 
