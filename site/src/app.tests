@@ -1,17 +1,13 @@
 import test_tabs { BrowserTab, css, open_tab, wait }
+import ./page_helpers {
+  boat, dike, eggs, enter_subject, house_of_cards, tightrope, titles, top_chain, watering_can,
+}
 
 with test_tabs
 
-pub fn titles(tab: BrowserTab) -> List<Text> { tab.texts(css(".metaphor h3")) }
-
-// The stops of one of the chains on the first card. `side` is "first" or "second".
-pub fn top_chain(tab: BrowserTab, side: Str) -> List<Text> {
-  tab.texts(css(".metaphor:first-child .chain.{side} .stop"))
-}
-
 test "the page opens on a budget and a flood, with both chains shown" {
   tab = open_tab("/")
-  expect titles(tab)[0] == "Bailing out a leaking boat"
+  expect titles(tab)[0] == boat
   expect top_chain(tab, "first") == ["budget", "deficit", "the leak"]
   expect top_chain(tab, "second") == ["flood", "the sea"]
   expect tab.texts(css(".facts"))[0] == "No. 1 · Saying · 3 links"
@@ -41,7 +37,7 @@ test "close chains have at most two links" {
   too_long = css(".chain li:nth-child(4)")
   expect tab.count(too_long) > 0
   tab.type("Chains", "Close: up to 2 links")
-  expect tab.count(too_long) == 0 and titles(tab)[0] == "Bailing out a leaking boat"
+  expect tab.count(too_long) == 0 and titles(tab)[0] == boat
 }
 
 test "each reach has chains as long as it says, and none longer" {
@@ -73,8 +69,7 @@ test "a missing or repeated subject is explained" {
   tab.type("Second subject", "")
   tab.press("tab")
   expect titles(tab).is_empty() and tab.is_visible("It takes two subjects")
-  tab.type("Second subject", "zeppelin")
-  tab.press("enter")
+  enter_subject(tab, "Second", "zeppelin")
   expect tab.is_visible("Nothing leads from “zeppelin” yet")
 }
 
@@ -140,11 +135,8 @@ test "at any reach, a surprise is two different subjects, with a scene while eig
 // These answers come from a separate program that tried every walk through the catalog's files.
 test "the results are in order of length, and then of general words" {
   tab = open_tab("/")
-  expect titles(tab).first_items(7) == [
-    "Bailing out a leaking boat", "The boy with his finger in the dike", "Walking a tightrope",
-    "Fighting a fire with a watering can", "All the eggs in one basket", "A house of cards",
-    "Sweeping it under the rug",
-  ]
+  expect titles(tab).first_items(7)
+    == [boat, dike, tightrope, watering_can, eggs, house_of_cards, "Sweeping it under the rug"]
   expect tab.texts(css(".facts")).first_items(6) == [
     "No. 1 · Saying · 3 links",
     "No. 2 · Fable · 4 links",

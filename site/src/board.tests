@@ -1,14 +1,8 @@
 import random
 import test_tabs { BoundingBox, BrowserTab, css, open_tab, wait }
-import ./app { titles }
+import ./page_helpers { boat, dike, notice, paper_sizes, pin_on_board, tightrope, titles }
 
 with test_tabs
-
-const boat = "Bailing out a leaking boat"
-const dike = "The boy with his finger in the dike"
-
-// What's inside the margins of Letter and A4, upright and sideways.
-pub const sheets = [(739, 979), (979, 739), (717, 1046), (1046, 717)]
 
 fn stops(tab: BrowserTab) -> List<Text> { tab.texts(css(".board .stop")) }
 
@@ -65,7 +59,7 @@ test "every casting is listed with its length, and the card counts them" {
   tab = open_tab("/")
   expect tab.texts(css(".open")).first_items(5)
     == ["Open · 9 ways", "Open · 2 ways", "Open · 3 ways", "Open · 6 ways", "Open"]
-  tab.click("Open: Walking a tightrope")
+  tab.click("Open: {tightrope}")
   expect tab.texts(css(".board .parts")) == ["rope and drop", "walker and drop", "walker and rope"]
   expect tab.texts(css(".board label small"))
     == ["4 links, 1 very general", "4 links, 1 very general", "5 links"]
@@ -98,7 +92,7 @@ test "any rough fits one sheet either way up, and the page is printed again once
   for scene in [boat, "The tip of the iceberg"] {
     tab.click("Open: {scene}")
     tab.set_printing(true)
-    for (width, height) in sheets {
+    for (width, height) in paper_sizes {
       tab.resize(width, height)
       expect tab.is_visible(css(".board .sketch")) and tab.count(css(".board .chain")) == 2
       top = tab.bounding_box(css("html")).y
@@ -141,10 +135,10 @@ test "a strike's notice is in sight, and clear of the buttons at the sketch's en
   tab.click("Open: {boat}")
   strike(tab, "budget – deficit")
   scroll_to_end(tab)
-  notice = tab.bounding_box(css(".toast"))
-  expect notice.y >= 0.0 and notice.y + notice.height <= F64(height)
+  box = tab.bounding_box(notice)
+  expect box.y >= 0.0 and box.y + box.height <= F64(height)
   buttons = tab.bounding_boxes(css(".board footer button"))
-  expect buttons.size == 4 and not buttons.any(it => it.overlaps(notice))
+  expect buttons.size == 4 and not buttons.any(it => it.overlaps(box))
   tab.click("Print the rough")
   expect not stops(tab).has("deficit")
   tab.click("Undo")
@@ -153,9 +147,9 @@ test "a strike's notice is in sight, and clear of the buttons at the sketch's en
 
 fn expect_clear_of_notices(tab: BrowserTab, controls: Str, window_height: Int) {
   boxes = tab.bounding_boxes(css(controls))
-  for notice in tab.bounding_boxes(css(".toast")) {
-    expect notice.y >= 0.0 and notice.y + notice.height <= F64(window_height)
-    expect not boxes.any(it => it.overlaps(notice))
+  for box in tab.bounding_boxes(notice) {
+    expect box.y >= 0.0 and box.y + box.height <= F64(window_height)
+    expect not boxes.any(it => it.overlaps(box))
   }
 }
 
@@ -176,27 +170,26 @@ test "in any window, the sketch can be scrolled until every control is clear of 
 
   tab.click("Copy notes")
   scroll_to_end(tab)
-  expect tab.count(css(".toast")) == 2
+  expect tab.count(notice) == 2
   expect_clear_of_notices(tab, controls, height)
 }
 
 test "an ordinary notice doesn't move the sketch's buttons, so a double click lands twice" {
   set_time_limit(120s)
-  pin = css(".board .pin-button")
   (width, height) = each((390, 844), (1280, 720), (1280, 1000))
   tab = open_tab("/")
   tab.resize(width, height)
   tab.click("Open: {boat}")
   scroll_to_end(tab)
-  tab.click(pin)
-  before = tab.bounding_box(pin).y
-  tab.click(pin)
+  tab.click(pin_on_board)
+  before = tab.bounding_box(pin_on_board).y
+  tab.click(pin_on_board)
   wait(1s)
-  expect tab.bounding_box(pin).y == before
+  expect tab.bounding_box(pin_on_board).y == before
   expect_clear_of_notices(tab, ".board footer button", height)
-  tab.click(pin)
-  tab.double_click(pin)
-  expect tab.texts(pin) == ["Pinned"] and tab.count(css(".toast")) == 0
+  tab.click(pin_on_board)
+  tab.double_click(pin_on_board)
+  expect tab.texts(pin_on_board) == ["Pinned"] and tab.count(notice) == 0
 }
 
 test "on a phone, the page too can be scrolled until its last buttons are clear of a notice" {
@@ -288,7 +281,7 @@ test "on a laptop, a strike leaves the whole picture in sight, and its notice cl
   wait(1s)
   expect_all_in_sight(tab, 657)
   expect tab.attribute(css(".board .drawing .first"), "data-part") == "boat"
-  expect tab.bounding_box(css(".toast")).overlaps(tab.bounding_box("Undo"))
+  expect tab.bounding_box(notice).overlaps(tab.bounding_box("Undo"))
   expect_clear_of_notices(tab, ".board footer button", 657)
 }
 
@@ -353,13 +346,13 @@ test "a tall notice, or two, still leaves the whole picture in sight" {
   (width, height) = each((1366, 657), (800, 600))
   tab = open_boat(width, height)
   tab.set_storage_full(true)
-  tab.click(css(".board .pin-button"))
+  tab.click(pin_on_board)
   tab.click("Copy notes")
 
   // A test's click scrolls the board first, though a real one doesn't.
   tab.scroll_by(css(".board"), 0.0, -5000.0)
   wait(1s)
-  expect tab.count(css(".toast")) == 2 and is_in_sight(tab, picture, height)
+  expect tab.count(notice) == 2 and is_in_sight(tab, picture, height)
   expect_clear_of_notices(tab, ".board footer button", height)
 }
 

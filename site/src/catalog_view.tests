@@ -1,5 +1,5 @@
 import test_tabs { css, open_tab }
-import ./app { titles }
+import ./page_helpers { boat, tightrope, titles }
 
 with test_tabs
 
@@ -20,22 +20,22 @@ test "a scene that's marked as drawn here is left out of searches, and a struck 
   tab.type("Search the catalog", "leaking")
   expect tab.texts(css(".entry li")).last() == "The sea: flood, rising water, debt, sea, problem"
   expect tab.texts(css(".entry del")) == ["flood"]
-  tab.click("Drawn lately: Bailing out a leaking boat")
+  tab.click("Drawn lately: {boat}")
   expect tab.has_text(css(".entry footer"), "back in 30 days")
   tab.click("Sketches")
-  expect titles(tab).size == 19 and not titles(tab).has("Bailing out a leaking boat")
+  expect titles(tab).size == 19 and not titles(tab).has(boat)
 }
 
 test "a scene can be brought back from the catalog, and the others go on resting" {
   tab = open_tab("/")
   tab.click("Not today: Noah's ark")
   expect tab.is_visible("“Noah's ark” is set aside until tomorrow.")
-  tab.click("Not today: Walking a tightrope")
+  tab.click("Not today: {tightrope}")
   tab.click("Catalog")
   tab.click("Bring back Noah's ark")
-  expect tab.texts(css(".entry.resting h3")) == ["Walking a tightrope"]
+  expect tab.texts(css(".entry.resting h3")) == [tightrope]
   tab.click("Sketches")
-  expect titles(tab).has("Noah's ark") and not titles(tab).has("Walking a tightrope")
+  expect titles(tab).has("Noah's ark") and not titles(tab).has(tightrope)
 }
 
 test "a scene that's out for today can be marked as drawn, and Undo leaves it out for today" {
@@ -53,7 +53,7 @@ test "a scene that's out for today can be marked as drawn, and Undo leaves it ou
 test "a part is found by the name that the chains give it" {
   tab = open_tab("/?tab=catalog")
   tab.type("Search the catalog", "the leak")
-  expect titles(tab) == ["Bailing out a leaking boat"]
+  expect titles(tab) == [boat]
 }
 
 test "every entry is found by each of the phrases that it shows" {

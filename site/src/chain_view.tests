@@ -1,5 +1,5 @@
 import test_tabs { BoundingBox, css, open_tab }
-import ./shortlist_view { pin_cards }
+import ./page_helpers { boat, pin_cards }
 
 with test_tabs
 
@@ -9,7 +9,7 @@ fn middle(box: BoundingBox) -> F64 { box.x + box.width / 2.0 }
 test "wherever chains are printed, a line joins each word to the next, with no cross" {
   set_time_limit(120s)
   tab = open_tab("/?first=doping&second=budget&reach=wild")
-  pin_cards(tab, ["Bailing out a leaking boat", "The tip of the iceberg"])
+  pin_cards(tab, [boat, "The tip of the iceberg"])
   place = each("shortlist", "cards", "board")
   if place != "shortlist" { tab.click("Sketches") }
   if place == "board" { tab.click("Open: The tip of the iceberg") }

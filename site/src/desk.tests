@@ -1,26 +1,17 @@
 import test_tabs { browser_only, css, open_blank_tab, open_tab, wait }
-import ./app { titles, top_chain }
+import ./page_helpers {
+  boat, dike, link_anywhere, link_on, notice, tightrope, titles, top_chain, unsaved_warning,
+}
 
 with test_tabs
 
-const boat = "Bailing out a leaking boat"
-const dike = "The boy with his finger in the dike"
-const toast = css("[data-kind]")
-const unsaved = css(".unsaved")
 const not_saved = "This couldn't be saved"
-
-// The button that strikes out a link, on one scene's card.
-pub fn link_on(title: Str, link: Str) -> Text {
-  css(".metaphor[aria-label=\"{title}\"] [aria-label=\"Strike out {link}\"]")
-}
-
-fn shown(link: Str) -> Text { css("[aria-label=\"Strike out {link}\"]") }
 
 test "a struck link leaves every card, and a scene with another chain stays" {
   tab = open_tab("/")
-  expect tab.count(shown("budget – deficit")) == 2
+  expect tab.count(link_anywhere("budget – deficit")) == 2
   tab.click(link_on(boat, "budget – deficit"))
-  expect tab.count(shown("budget – deficit")) == 0
+  expect tab.count(link_anywhere("budget – deficit")) == 0
   expect top_chain(tab, "first") == ["budget", "afloat", "the boat"]
   expect tab.is_visible("Struck out budget – deficit. No scene depended on it alone.")
 }
@@ -53,20 +44,22 @@ test "a link to a part is struck out of its own scene alone, and the page says s
 
 test "a strike holds after a reload, for other subjects and in the other direction" {
   tab = open_tab("/?first=deficit&second=flood&reach=wild")
-  expect tab.count(shown("deficit – budget")) > 0
+  expect tab.count(link_anywhere("deficit – budget")) > 0
   tab.visit("/")
   tab.click(link_on(boat, "budget – deficit"))
   tab.visit("/?first=deficit&second=flood&reach=wild")
-  expect tab.count(shown("deficit – budget")) == 0 and not titles(tab).is_empty()
+  expect tab.count(link_anywhere("deficit – budget")) == 0 and not titles(tab).is_empty()
 }
 
 test "two tabs keep each other's strikes, and Undo takes back only its own" {
   (one, other) = (open_tab("/"), open_tab("/"))
   one.click(link_on(boat, "budget – deficit"))
   other.click(link_on(boat, "flood – the sea"))
-  expect one.count(shown("flood – the sea")) == 0 and other.count(shown("budget – deficit")) == 0
+  expect one.count(link_anywhere("flood – the sea")) == 0
+    and other.count(link_anywhere("budget – deficit")) == 0
   one.click("Undo")
-  expect other.count(shown("flood – the sea")) == 0 and other.count(shown("budget – deficit")) > 0
+  expect other.count(link_anywhere("flood – the sea")) == 0
+    and other.count(link_anywhere("budget – deficit")) > 0
 }
 
 test "a strike holds on the page when the browser has no room to save it" {
@@ -74,20 +67,21 @@ test "a strike holds on the page when the browser has no room to save it" {
   tab.set_storage_full(true)
   tab.click(link_on(boat, "budget – deficit"))
   tab.click(link_on(boat, "flood – the sea"))
-  expect tab.count(shown("budget – deficit")) == 0 and tab.count(shown("flood – the sea")) == 0
+  expect tab.count(link_anywhere("budget – deficit")) == 0
+    and tab.count(link_anywhere("flood – the sea")) == 0
 }
 
 test "she's told when a strike couldn't be saved, and the warning outlasts the notice" {
   tab = open_tab("/")
   tab.set_storage_full(true)
   tab.click("Strike out flood – rain")
-  expect tab.has_text(toast, "Struck out flood – rain.") and tab.has_text(toast, not_saved)
+  expect tab.has_text(notice, "Struck out flood – rain.") and tab.has_text(notice, not_saved)
   wait(1m)
-  expect tab.count(toast) == 0 and tab.has_text(unsaved, "couldn't save your notebook")
+  expect tab.count(notice) == 0 and tab.has_text(unsaved_warning, "couldn't save your notebook")
 
   // The warning was true.
   tab.reload()
-  expect tab.count(shown("flood – rain")) == 1 and tab.count(unsaved) == 0
+  expect tab.count(link_anywhere("flood – rain")) == 1 and tab.count(unsaved_warning) == 0
 }
 
 test "once there's room, the next change saves the earlier ones too, and the warning goes" {
@@ -95,12 +89,13 @@ test "once there's room, the next change saves the earlier ones too, and the war
   tab.set_storage_full(true)
   tab.click("Strike out flood – rain")
   tab.click("Drawn lately: {dike}")
-  expect tab.has_text(toast, "is set aside") and tab.has_text(toast, not_saved)
+  expect tab.has_text(notice, "is set aside") and tab.has_text(notice, not_saved)
   tab.set_storage_full(false)
   tab.click(link_on(boat, "budget – deficit"))
-  expect tab.count(unsaved) == 0 and not tab.has_text(toast, not_saved)
+  expect tab.count(unsaved_warning) == 0 and not tab.has_text(notice, not_saved)
   tab.reload()
-  expect tab.count(shown("flood – rain")) == 0 and tab.count(shown("budget – deficit")) == 0
+  expect tab.count(link_anywhere("flood – rain")) == 0
+    and tab.count(link_anywhere("budget – deficit")) == 0
   expect not titles(tab).has(dike)
 }
 
@@ -111,9 +106,10 @@ test "a tab that couldn't save never erases another tab's strike, and saves agai
   one.set_storage_full(false)
   other.click(link_on(boat, "budget – deficit"))
   one.click(link_on(boat, "flood – the sea"))
-  expect not one.has_text(toast, not_saved) and one.count(unsaved) == 0
+  expect not one.has_text(notice, not_saved) and one.count(unsaved_warning) == 0
   one.reload()
-  expect one.count(shown("budget – deficit")) == 0 and one.count(shown("flood – the sea")) == 0
+  expect one.count(link_anywhere("budget – deficit")) == 0
+    and one.count(link_anywhere("flood – the sea")) == 0
 }
 
 test "a tab that couldn't save keeps a strike that was saved while it was frozen" {
@@ -134,9 +130,10 @@ test "a tab that once couldn't save takes another tab's strike, and doesn't lose
   one.click("Strike out flood – rain")
   one.set_storage_full(false)
   other.click(link_on(boat, "budget – deficit"))
-  expect one.count(shown("budget – deficit")) == 0 and one.count(unsaved) == 0
+  expect one.count(link_anywhere("budget – deficit")) == 0 and one.count(unsaved_warning) == 0
   one.reload()
-  expect one.count(shown("budget – deficit")) == 0 and one.count(shown("flood – rain")) == 0
+  expect one.count(link_anywhere("budget – deficit")) == 0
+    and one.count(link_anywhere("flood – rain")) == 0
 }
 
 test "a Restore that couldn't be saved still holds once another tab has saved" {
@@ -168,7 +165,7 @@ test "a scene that's passed over comes back the next day, and a drawn one doesn'
   tab = open_tab("/")
   tab.click("Drawn lately: {boat}")
   tab.click("Not today: {dike}")
-  expect titles(tab)[0] == "Walking a tightrope"
+  expect titles(tab)[0] == tightrope
   wait(24h)
   expect titles(tab)[0] == dike
   tab.close()
@@ -222,7 +219,7 @@ test "striking out link after link ends with nothing, and none of them ever retu
     tab.click(link_on(titles(tab)[0], "{from} – {to}"))
     struck.push("{from} – {to}")
     wait(1s)
-    expect struck.all(link => tab.count(shown(link)) == 0)
+    expect struck.all(link => tab.count(link_anywhere(link)) == 0)
   }
 
   expect tab.is_visible("No scene touches both") and struck.size > 3

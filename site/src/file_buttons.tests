@@ -1,70 +1,51 @@
 import test_tabs { BrowserTab, css, open_blank_tab, open_tab, wait }
-import ./app { titles }
 import ./notebook_file { notebook_in_file }
-import ./own_links { link }
-import ./shortlist_view { open_with_three_pins, pin_cards, press_on_pin, show_shortlist }
-import ./subject_field { enter }
-import ./word_fields { field }
+import ./page_helpers {
+  add_link, boat, dike, eggs, enter_subject, house_of_cards, load_from_file, notice, notice_of,
+  open_pitch, open_with_three_pins, pin_cards, pin_field, press_on_pin, save_to_file,
+  show_shortlist, tightrope, titles, unsaved_warning, watering_can,
+}
 
 with test_tabs
 
-const boat = "Bailing out a leaking boat"
-const dike = "The boy with his finger in the dike"
-const tightrope = "Walking a tightrope"
-const cards = "A house of cards"
-const notebook_tab = css("[role=tab]:last-child")
-const unsaved = css(".unsaved")
-const toast = css("[data-kind]")
 const counts = "Loaded 1 struck link, 1 link of your own, 3 pins and 2 scenes set aside."
 
-// The ticket's first case, up to where she saves.
+// She has some of everything that a file holds, and `counts` is the notice for loading it.
 fn open_with_her_work() -> BrowserTab {
   tab = open_with_three_pins()
-  tab.type(field(1, "Label for the boat"), "City budget")
-  tab.type(field(1, "Label for the bailer"), "The Mayor")
-  tab.type(field(1, "Caption"), "Déjà vu 🌊")
+  tab.type(pin_field(1, "Label for the boat"), "City budget")
+  tab.type(pin_field(1, "Label for the bailer"), "The Mayor")
+  tab.type(pin_field(1, "Caption"), "Déjà vu 🌊")
   press_on_pin(tab, 2, "Strike out ceiling – the dike")
   tab.click("Sketches")
   tab.click("Drawn lately: {tightrope}")
   wait(1s)
-  tab.click("Not today: {cards}")
-  enter(tab, "First", "gates")
+  tab.click("Not today: {house_of_cards}")
+  enter_subject(tab, "First", "gates")
   tab.click("Keep “gates”")
-  link(tab, "gates", "charity")
-  enter(tab, "First", "budget")
+  add_link(tab, "gates", "charity")
+  enter_subject(tab, "First", "budget")
   tab
 }
 
-pub fn save(tab: BrowserTab) -> Text {
-  tab.click(notebook_tab)
-  tab.click("Save to a file")
-  tab.downloads().last()?.text() else panic("nothing was downloaded")
-}
-
-fn scenes(tab: BrowserTab) -> List<Text> {
+fn found_titles(tab: BrowserTab) -> List<Text> {
   tab.click("Sketches")
   titles(tab)
 }
 
-pub fn load(tab: BrowserTab, contents: [u8], name: Str = "notebook.json") {
-  tab.click(notebook_tab)
-  tab.add_file(name, "application/json", contents)
-  tab.type(css("input[type=file]"), name)
-}
-
 // The latest notice of a kind, without the × that dismisses it.
-fn notice(tab: BrowserTab, kind: Str = "info") -> Text? {
-  tab.texts(css("[data-kind={kind}]")).first().map(text => Text(text.trim_suffix(" ×")))
+fn notice_text(tab: BrowserTab, kind: Str = "info") -> Text? {
+  tab.texts(notice_of(kind)).first().map(text => Text(text.trim_suffix(" ×")))
 }
 
-fn pins(tab: BrowserTab) -> List<Text> {
+fn shortlist_titles(tab: BrowserTab) -> List<Text> {
   show_shortlist(tab)
   titles(tab)
 }
 
-fn pitch(tab: BrowserTab) -> Text {
+fn copied_pitch(tab: BrowserTab) -> Text {
   show_shortlist(tab)
-  tab.click("Pitch sheet for budget and flood")
+  open_pitch(tab)
   tab.click("Copy as text")
   tab.click("Close")
   tab.copied() else panic("nothing was copied")
@@ -72,10 +53,12 @@ fn pitch(tab: BrowserTab) -> Text {
 
 test "saving gives her a file with today's date, and changes nothing" {
   tab = open_with_her_work()
-  (shown, stored) = (scenes(tab), tab.stored(:unsent, "notebook"))
-  expect save(tab).contains(stored else panic("nothing is stored"))
+  (shown, stored) = (found_titles(tab), tab.stored(:unsent, "notebook"))
+  expect save_to_file(tab).contains(stored else panic("nothing is stored"))
   expect tab.downloads().map(it => it.name) == ["metaphor-notebook-2027-03-01.json"]
-  expect scenes(tab) == shown and shown.size == 17 and tab.stored(:unsent, "notebook") == stored
+  expect found_titles(tab) == shown
+    and shown.size == 17
+    and tab.stored(:unsent, "notebook") == stored
 }
 
 test "the file has what the browser couldn't store, and saving it stores nothing" {
@@ -83,8 +66,8 @@ test "the file has what the browser couldn't store, and saving it stores nothing
   tab.set_storage_full(true)
   tab.click("Strike out flood – rain")
   tab.set_storage_full(false)
-  expect notebook_in_file(save(tab))?.struck.size == 1
-  expect tab.stored(:unsent, "notebook") is none and tab.count(unsaved) == 1
+  expect notebook_in_file(save_to_file(tab))?.struck.size == 1
+  expect tab.stored(:unsent, "notebook") is none and tab.count(unsaved_warning) == 1
 }
 
 test "the file's name has her own date, right up to her midnight" {
@@ -93,11 +76,11 @@ test "the file's name has her own date, right up to her midnight" {
   tab.set_time_zone("America/Los_Angeles")
   wait(22h + 30m + 45s)
   tab.visit("/")
-  _ = save(tab)
+  _ = save_to_file(tab)
 
   // The page only looks at the date once a minute, and hasn't yet seen that it's a new day.
   wait(29m + 20s)
-  _ = save(tab)
+  _ = save_to_file(tab)
   expect tab.downloads().map(it => it.name)
     == ["metaphor-notebook-2027-03-01.json", "metaphor-notebook-2027-03-02.json"]
 }
@@ -105,48 +88,48 @@ test "the file's name has her own date, right up to her midnight" {
 test "a blank browser's two tabs carry on from where she was, and still do after a reload" {
   set_time_limit(120s)
   office = open_with_her_work()
-  (file, shown, sheet) = (save(office), scenes(office), pitch(office))
+  (file, shown, sheet) = (save_to_file(office), found_titles(office), copied_pitch(office))
   expect sheet.contains("“City budget”") and sheet.contains("Caption: Déjà vu 🌊")
   expect sheet.contains("2. {dike}")
     and sheet.contains("budget → funding → school → system → the dike")
   (one, other) = (open_tab("/", browser: "laptop"), open_tab("/", browser: "laptop"))
   expect titles(one).size == 20 and titles(other).size == 20
-  load(one, file)
-  expect notice(one) == counts and titles(other) == shown
+  load_from_file(one, file)
+  expect notice_text(one) == counts and titles(other) == shown
   for tab in [one, other, one, other] {
-    expect scenes(tab) == shown and pitch(tab) == sheet
+    expect found_titles(tab) == shown and copied_pitch(tab) == sheet
     tab.reload()
   }
 
-  enter(one, "First", "pandemic")
-  enter(one, "Second", "gates")
-  expect scenes(one).size == 6 and one.count(css(".offer button")) == 0
+  enter_subject(one, "First", "pandemic")
+  enter_subject(one, "Second", "gates")
+  expect found_titles(one).size == 6 and one.count(css(".offer button")) == 0
 }
 
 test "the same file can be loaded twice, and nothing is doubled" {
-  file = save(open_with_her_work())
+  file = save_to_file(open_with_her_work())
   tab = open_tab("/", browser: "laptop")
-  load(tab, file)
-  expect notice(tab) == counts and tab.count(toast) == 1
+  load_from_file(tab, file)
+  expect notice_text(tab) == counts and tab.count(notice) == 1
   tab.click("Dismiss")
-  load(tab, file)
-  expect notice(tab) == counts and tab.count(toast) == 1
+  load_from_file(tab, file)
+  expect notice_text(tab) == counts and tab.count(notice) == 1
   expect tab.texts(css(".struck del, .own li small")) == ["ceiling – the dike", "charity"]
-  expect pins(tab) == [boat, dike, boat] and save(tab) == file
+  expect shortlist_titles(tab) == [boat, dike, boat] and save_to_file(tab) == file
 }
 
 test "a scene's days aside count from when she set it aside" {
   set_time_limit(120s)
   office = open_with_her_work()
-  file = save(office)
+  file = save_to_file(office)
   office.close()
   wait(24h * 10)
   tab = open_tab("/", browser: "laptop")
-  load(tab, file)
-  expect notice(tab) == counts.replace("2 scenes", "1 scene")
+  load_from_file(tab, file)
+  expect notice_text(tab) == counts.replace("2 scenes", "1 scene")
   expect tab.texts(css(".resting li :is(span, small)"))
     == [tightrope, "Marked drawn Mar 1, back in 20 days"]
-  expect scenes(tab).size == 18 and titles(tab).has(cards)
+  expect found_titles(tab).size == 18 and titles(tab).has(house_of_cards)
   tab.close()
   for (days, count) in [(19, 18), (1, 19)] {
     wait(24h * days)
@@ -159,7 +142,7 @@ test "a scene's days aside count from when she set it aside" {
 test "a file that isn't a whole notebook is refused, and changes nothing" {
   set_time_limit(120s)
   office = open_with_her_work()
-  file = save(office)
+  file = save_to_file(office)
   others: List<(Text, List<u8>)> = [
     ("empty.json", []),
     ("picture.png", [0x89, 'P', 'N', 'G', 13, 10, 26, 10]),
@@ -171,76 +154,81 @@ test "a file that isn't a whole notebook is refused, and changes nothing" {
   for tab in [office, laptop] {
     stored = tab.stored(:unsent, "notebook")
     for (name, contents) in others {
-      load(tab, contents, name: name)
-      expect notice(tab, kind: "error")
+      load_from_file(tab, contents, name: name)
+      expect notice_text(tab, kind: "error")
         == "“{name}” isn't a notebook from this page, or can't be read whole, so nothing has changed."
       expect tab.stored(:unsent, "notebook") == stored
     }
   }
 
-  expect save(office) == file and scenes(laptop).size == 20 and pins(laptop).is_empty()
-  load(laptop, file)
-  expect notice(laptop) == counts
-  expect scenes(laptop) == scenes(office) and pitch(laptop) == pitch(office)
+  expect save_to_file(office) == file
+    and found_titles(laptop).size == 20
+    and shortlist_titles(laptop).is_empty()
+  load_from_file(laptop, file)
+  expect notice_text(laptop) == counts
+  expect found_titles(laptop) == found_titles(office)
+    and copied_pitch(laptop) == copied_pitch(office)
 }
 
 test "a load that can't be stored holds in its tab, and can be saved to another file" {
   set_time_limit(120s)
-  can = "Fighting a fire with a watering can"
   full = open_tab("/", browser: "full")
   full.set_storage_full(true)
-  load(full, save(open_with_her_work()))
-  expect notice(full, kind: "warning")
+  load_from_file(full, save_to_file(open_with_her_work()))
+  expect notice_text(full, kind: "warning")
     == "{counts} This couldn't be saved, and may be lost when you leave."
-  expect scenes(full).size == 17 and pins(full).size == 3 and full.count(unsaved) == 1
-  enter(full, "First", "pandemic")
-  enter(full, "Second", "gates")
-  pin_cards(full, [can])
+  expect found_titles(full).size == 17
+    and shortlist_titles(full).size == 3
+    and full.count(unsaved_warning) == 1
+  enter_subject(full, "First", "pandemic")
+  enter_subject(full, "Second", "gates")
+  pin_cards(full, [watering_can])
   tab = open_tab("/", browser: "laptop")
-  load(tab, save(full))
-  expect pins(tab) == [can, boat, dike, boat]
+  load_from_file(tab, save_to_file(full))
+  expect shortlist_titles(tab) == [watering_can, boat, dike, boat]
   expect tab.texts(css(".pair h2")) == ["pandemic and gates", "budget and flood"]
 }
 
 test "a blank notebook's file is accepted, and takes nothing away" {
-  file = save(open_tab("/"))
+  file = save_to_file(open_tab("/"))
   tab = open_tab("/", browser: "laptop")
-  load(tab, file)
-  expect notice(tab) == "Loaded the file, but there's nothing in it." and scenes(tab).size == 20
+  load_from_file(tab, file)
+  expect notice_text(tab) == "Loaded the file, but there's nothing in it."
+    and found_titles(tab).size == 20
   office = open_with_her_work()
-  before = save(office)
-  load(office, file)
-  expect save(office) == before
+  before = save_to_file(office)
+  load_from_file(office, file)
+  expect save_to_file(office) == before
 }
 
 test "a load keeps what she has done here, and its notice counts only the file" {
   set_time_limit(120s)
-  file = save(open_with_her_work())
+  file = save_to_file(open_with_her_work())
   tab = open_tab("/?linking=true", browser: "laptop")
-  link(tab, "budget", "census")
+  add_link(tab, "budget", "census")
   tab.click("Strike out flood – rain")
   tab.click("Not today: {tightrope}")
-  pin_cards(tab, ["All the eggs in one basket", dike])
-  tab.type(field(2, "Caption"), "Hold on")
+  pin_cards(tab, [eggs, dike])
+  tab.type(pin_field(2, "Caption"), "Hold on")
   expect tab.is_visible("Undo")
-  load(tab, file)
-  expect notice(tab) == counts and tab.count(toast) == 1 and not tab.is_visible("Undo")
+  load_from_file(tab, file)
+  expect notice_text(tab) == counts and tab.count(notice) == 1 and not tab.is_visible("Undo")
   expect tab.texts(css(".struck del")) == ["ceiling – the dike", "flood – rain"]
   expect tab.texts(css(".own li small")) == ["census", "charity"]
   expect tab.is_visible("Marked drawn Mar 1, back in 30 days")
-  expect pins(tab) == [boat, dike, boat, "All the eggs in one basket"]
-  expect tab.value(field(2, "Caption")) == "Hold on"
+  expect shortlist_titles(tab) == [boat, dike, boat, eggs]
+  expect tab.value(pin_field(2, "Caption")) == "Hold on"
 }
 
 test "an older file doesn't write over her newer words, and she's told so" {
   tab = open_with_her_work()
-  file = save(tab)
+  file = save_to_file(tab)
   show_shortlist(tab)
-  tab.type(field(1, "Caption"), "Second thoughts")
-  load(tab, file)
-  expect notice(tab)
+  tab.type(pin_field(1, "Caption"), "Second thoughts")
+  load_from_file(tab, file)
+  expect notice_text(tab)
     == "{counts} Where the file words a pin differently, the words that were here have been kept."
-  expect pitch(tab).contains("Caption: Second thoughts")
+  expect copied_pitch(tab).contains("Caption: Second thoughts")
 }
 
 test "a caption that's only a space is blank to a load, here or in the file" {
@@ -248,48 +236,48 @@ test "a caption that's only a space is blank to a load, here or in the file" {
   only_counts = "Loaded 0 struck links, 0 links of your own, 1 pin and 0 scenes set aside."
   tab = open_tab("/")
   pin_cards(tab, [boat])
-  tab.type(field(1, "Caption"), "First draft")
-  first = save(tab)
+  tab.type(pin_field(1, "Caption"), "First draft")
+  first = save_to_file(tab)
   show_shortlist(tab)
-  tab.type(field(1, "Caption"), " ")
-  second = save(tab)
+  tab.type(pin_field(1, "Caption"), " ")
+  second = save_to_file(tab)
   for file in [first, second] {
-    load(tab, file)
-    expect notice(tab) == only_counts
+    load_from_file(tab, file)
+    expect notice_text(tab) == only_counts
     tab.click("Dismiss")
     show_shortlist(tab)
-    expect tab.value(field(1, "Caption")) == "First draft"
+    expect tab.value(pin_field(1, "Caption")) == "First draft"
   }
 
-  tab.type(field(1, "Caption"), "Second draft")
-  load(tab, first)
-  expect notice(tab)
+  tab.type(pin_field(1, "Caption"), "Second draft")
+  load_from_file(tab, first)
+  expect notice_text(tab)
     == "{only_counts} Where the file words a pin differently, the words that were here have been kept."
   show_shortlist(tab)
-  expect tab.value(field(1, "Caption")) == "Second draft"
+  expect tab.value(pin_field(1, "Caption")) == "Second draft"
 }
 
 test "a load that couldn't be stored is merged with what another tab saves" {
-  file = save(open_with_her_work())
+  file = save_to_file(open_with_her_work())
   (one, other) = (open_tab("/", browser: "laptop"), open_tab("/", browser: "laptop"))
   one.set_storage_full(true)
-  load(one, file)
+  load_from_file(one, file)
   one.set_storage_full(false)
   other.click("Strike out flood – rain")
   expect one.texts(css(".struck del")) == ["ceiling – the dike", "flood – rain"]
-  expect one.count(unsaved) == 0 and pins(other) == [boat, dike, boat]
+  expect one.count(unsaved_warning) == 0 and shortlist_titles(other) == [boat, dike, boat]
 }
 
 test "a load leaves her subjects and Chains, even if the file has a subject that's spelled alike" {
   office = open_tab("/?first=bus+lane&second=gates&second_typed=gates")
-  link(office, "bus lane", "road")
-  link(office, "gates", "charity")
+  add_link(office, "bus lane", "road")
+  add_link(office, "gates", "charity")
   (subjects, first, second) = each(
     ("first=bus+lanes&second=gates", "bus lanes", "gate"),
     ("first=bus+lane&second=bus-lane", "bus lane", "bus-lane"),
   )
   tabs = List.filled_by(2, _ => open_tab("/?{subjects}&reach=wild", browser: "laptop"))
-  load(tabs[0], save(office))
+  load_from_file(tabs[0], save_to_file(office))
   for tab in tabs + tabs {
     expect tab.value("First subject") == first and tab.value("Second subject") == second
     tab.click("Sketches")
@@ -302,11 +290,11 @@ test "a load leaves her subjects and Chains, even if the file has a subject that
 test "her links keep their order, even from a subject that JavaScript would sort as a number" {
   office = open_tab("/?first=zeppelin&second=1984")
   for subject in ["zeppelin", "1984"] {
-    for word in ["wind", "ship"] { link(office, subject, word) }
+    for word in ["wind", "ship"] { add_link(office, subject, word) }
   }
 
   tab = open_tab("/", browser: "laptop")
-  load(tab, save(office))
+  load_from_file(tab, save_to_file(office))
   expect tab.texts(css(".own li :is(span, small)"))
     == ["zeppelin", "wind, ship", "1984", "wind, ship"]
 }
@@ -317,17 +305,18 @@ test "after random use, her file is accepted, and a blank browser has just what 
   office.visit("/?reach=close&linking=true&tab={each("sketches", "shortlist")}")
   office.run_random_steps(60)
   office.visit("/")
-  file = save(office)
+  file = save_to_file(office)
   tab = open_tab("/", browser: "laptop")
-  load(tab, file)
-  expect save(tab) == file and scenes(tab) == scenes(office)
+  load_from_file(tab, file)
+  expect save_to_file(tab) == file and found_titles(tab) == found_titles(office)
 }
 
 test "the notice counts each of her links, and not their subjects" {
   tab = open_tab("/?first=zeppelin")
-  for word in ["wind", "ship"] { link(tab, "zeppelin", word) }
-  load(tab, save(tab))
-  expect notice(tab) == "Loaded 0 struck links, 2 links of your own, 0 pins and 0 scenes set aside."
+  for word in ["wind", "ship"] { add_link(tab, "zeppelin", word) }
+  load_from_file(tab, save_to_file(tab))
+  expect notice_text(tab)
+    == "Loaded 0 struck links, 2 links of your own, 0 pins and 0 scenes set aside."
 }
 
 test "both buttons are reached by the keyboard, and fit a phone" {
@@ -337,9 +326,9 @@ test "both buttons are reached by the keyboard, and fit a phone" {
   tab.press("enter")
   tab.press("tab")
   expect tab.downloads().size == 1 and tab.is_focused("Load a file")
-  load(tab, "", name: "w".repeat(200))
+  load_from_file(tab, "", name: "w".repeat(200))
   expect not tab.overflows_horizontally(css("html"))
-  for box in tab.bounding_boxes(css(".files button, [data-kind]")) {
+  for box in tab.bounding_boxes(css(".files button")) + tab.bounding_boxes(notice) {
     expect box.x >= 0.0 and box.x + box.width <= 320.0
   }
 }

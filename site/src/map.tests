@@ -1,17 +1,17 @@
 import random
 import test_tabs { BrowserTab, css, open_blank_tab, open_tab }
-import ./app { titles }
-import ./board { sheets }
 import ./catalog { headlines }
-import ./own_links { link }
+import ./page_helpers {
+  add_link, boat, dike, eggs, enter_subject, paper_sizes, tightrope, titles, watering_can,
+}
 
 with test_tabs
 
-fn scenes(tab: BrowserTab) -> List<Text> { tab.texts(css(".scenes li")) }
+fn map_titles(tab: BrowserTab) -> List<Text> { tab.texts(css(".scenes li")) }
 
 test "the map shows each link once, and draws a shared one from the word that it leaves" {
   tab = open_tab("/?tab=map&reach=close")
-  expect scenes(tab).size == 5 and scenes(tab)[3] == "Fighting a fire with a watering can"
+  expect map_titles(tab).size == 5 and map_titles(tab)[3] == watering_can
   expect tab.texts(css(".side.second .stop"))
     == ["the sea", "rising water", "the sea", "danger", "the drop", "the fire", "the banana skin"]
 
@@ -26,18 +26,17 @@ test "pointing at a link picks out the scenes that use it, and striking it remov
   set_time_limit(120s)
   tab = open_tab("/?tab=map&reach=close")
   tab.hover("Strike out flood – danger")
-  expect tab.texts(css(".scenes li:not(.dim)"))
-    == ["Walking a tightrope", "Fighting a fire with a watering can", "All the eggs in one basket"]
+  expect tab.texts(css(".scenes li:not(.dim)")) == [tightrope, watering_can, eggs]
   tab.click("Strike out flood – danger")
-  expect scenes(tab) == ["Bailing out a leaking boat", "The boy with his finger in the dike"]
+  expect map_titles(tab) == [boat, dike]
   expect tab.count(css(".dim")) == 0
-  tab.click("Open: Bailing out a leaking boat")
-  expect tab.texts(css(".board h2")) == ["Bailing out a leaking boat"]
+  tab.click("Open: {boat}")
+  expect tab.texts(css(".board h2")) == [boat]
 }
 
 test "a crowded map says that it shows only the best" {
   tab = open_tab("/?tab=map")
-  expect scenes(tab).size == 12 and tab.has_text(css(".tally"), "These are the best 12.")
+  expect map_titles(tab).size == 12 and tab.has_text(css(".tally"), "These are the best 12.")
 }
 
 test "each row of the map has its own card's chains and parts, and opens its own scene" {
@@ -45,8 +44,8 @@ test "each row of the map has its own card's chains and parts, and opens its own
   (cards, tab) = (open_tab("/"), open_tab("/?tab=map"))
   expect tab.texts(css(".side.first h2")) == ["budget"]
   expect tab.texts(css(".side.second h2")) == ["flood"]
-  expect scenes(tab) == titles(cards).first_items(12)
-  for i, title in scenes(tab) {
+  expect map_titles(tab) == titles(cards).first_items(12)
+  for i, title in map_titles(tab) {
     (card, row) = (".metaphor:nth-child({i + 1})", ".scenes li:nth-child({i + 1})")
     tab.hover("Open: {title}")
     for side in ["first", "second"] {
@@ -57,8 +56,8 @@ test "each row of the map has its own card's chains and parts, and opens its own
     }
   }
 
-  tab.click("Open: Walking a tightrope")
-  expect tab.texts(css(".board h2")) == ["Walking a tightrope"]
+  tab.click("Open: {tightrope}")
+  expect tab.texts(css(".board h2")) == [tightrope]
 }
 
 // A stretch of line that drops down a gutter, in the window's pixels. `top` tells whose it is.
@@ -152,7 +151,7 @@ fn traced_chains(tab: BrowserTab, side: Str) -> List<Text> {
 fn traced_rows(tab: BrowserTab) -> List<Text> {
   (firsts, seconds) = (traced_chains(tab, "first"), traced_chains(tab, "second"))
   var rows = List<Text>()
-  for at, title in scenes(tab) { rows.push("{firsts[at]} | {title} | {seconds[at]}") }
+  for at, title in map_titles(tab) { rows.push("{firsts[at]} | {title} | {seconds[at]}") }
   rows
 }
 
@@ -161,7 +160,7 @@ fn traced_rows(tab: BrowserTab) -> List<Text> {
 fn printed_rows(tab: BrowserTab) -> List<Text> {
   on_screen = traced_rows(tab)
   tab.set_printing(true)
-  for (width, height) in sheets {
+  for (width, height) in paper_sizes {
     tab.resize(width, height)
     (page, frame) = (tab.bounding_box(css("html")), tab.bounding_box(css(".scroller")))
     expect page.height <= F64(height) and not tab.overflows_horizontally(css("html, .side h2"))
@@ -177,8 +176,6 @@ fn printed_rows(tab: BrowserTab) -> List<Text> {
   tab.set_printing(false)
   on_screen
 }
-
-const boat = "Bailing out a leaking boat"
 
 test "the map for a budget and a flood is printed whole on one sheet" {
   set_time_limit(120s)
@@ -208,9 +205,8 @@ test "so is a wide map, with long subjects and far-fetched chains" {
 test "so is a map of one scene, while the box for her own links is showing" {
   set_time_limit(120s)
   tab = open_tab("/?tab=map")
-  tab.type("First subject", "zeppelin")
-  tab.press("enter")
-  link(tab, "zeppelin", "wind")
+  enter_subject(tab, "First", "zeppelin")
+  add_link(tab, "zeppelin", "wind")
   expect tab.is_visible(css(".own-links"))
   expect printed_rows(tab) == [
     "zeppelin – wind – storm – the storm | Head in the sand | flood – sandbag – sand – the sand",
@@ -254,9 +250,9 @@ test "any map is printed whole, with each scene joined to both subjects by just 
     pair = rng.sample(headlines, 2).map(it => it.replace(" ", "+"))
     tab.resize(360 + rng.below(1200), 800)
     tab.visit("/?tab=map&reach={reach}&first={pair[0]}&second={pair[1]}")
-    if scenes(tab).size > 1 { tab.click(css(".side.second .node:last-child .strike")) }
+    if map_titles(tab).size > 1 { tab.click(css(".side.second .node:last-child .strike")) }
 
-    if scenes(tab).is_empty() { continue }
+    if map_titles(tab).is_empty() { continue }
     expect printed_rows(tab) == rows_on_cards(tab)
     printed += 1
   }
@@ -271,9 +267,8 @@ test "the longest of subjects are printed in full, on either side" {
   second = each("w", "щ").repeat(30)
   tab = open_tab("/?tab=map&reach={each("close", "wild")}")
   for (field, subject, word) in [("First", first, "deficit"), ("Second", second, "rescue")] {
-    tab.type("{field} subject", subject)
-    tab.press("enter")
-    link(tab, subject, word)
+    enter_subject(tab, field, subject)
+    add_link(tab, subject, word)
   }
 
   expect tab.texts(css(".side h2")) == [first, second]

@@ -1,11 +1,7 @@
 import test_tabs { css, open_tab, wait }
-import ./app { titles, top_chain }
-import ./desk { link_on }
+import ./page_helpers { boat, link_on, show_notebook, titles, top_chain }
 
 with test_tabs
-
-const boat = "Bailing out a leaking boat"
-const notebook_tab = css("[role=tab]:last-child")
 
 test "an empty notebook says how to fill it" {
   tab = open_tab("/?tab=notebook")
@@ -18,7 +14,7 @@ test "struck links are listed, newest first, and each can be restored by itself"
   tab.click(link_on(boat, "budget – deficit"))
   tab.click(link_on(boat, "afloat – the boat"))
   expect tab.texts(css(".badge")) == ["2"]
-  tab.click(notebook_tab)
+  show_notebook(tab)
   expect tab.texts(css(".struck del")) == ["afloat – the boat", "budget – deficit"]
   expect tab.texts(css(".struck small")) == [boat]
   tab.click("Restore budget – deficit")
@@ -31,7 +27,7 @@ test "resting scenes count down, and one can be brought back early" {
   tab = open_tab("/")
   tab.click("Drawn lately: {boat}")
   tab.click("Not today: Noah's ark")
-  tab.click(notebook_tab)
+  show_notebook(tab)
   expect tab.texts(css(".resting li span")) == ["Noah's ark", boat]
   expect tab.texts(css(".resting small"))[0] == "Passed over, back tomorrow"
   expect tab.texts(css(".resting small"))[1].ends_with(", back in 30 days")

@@ -1,22 +1,11 @@
 import random
 import test_tabs { BrowserTab, css, open_tab, wait }
-import ./app { titles }
-import ./file_buttons { load, save }
-import ./shortlist_view { pin_cards, press_on_pin, show_shortlist }
-import ./word_fields { field }
+import ./page_helpers {
+  boat, dike, eggs, load_from_file, notice, notice_of, pin_cards, pin_field, pin_on_board,
+  pinned_cards, press_on_pin, save_to_file, show_shortlist, tightrope, titles,
+}
 
 with test_tabs
-
-const boat = "Bailing out a leaking boat"
-const dike = "The boy with his finger in the dike"
-const tightrope = "Walking a tightrope"
-const eggs = "All the eggs in one basket"
-const notice = css(".toast")
-const on_board = css(".board .pin-button")
-
-pub fn pinned_cards(tab: BrowserTab) -> List<Text> {
-  tab.texts(css(".metaphor:has(.pin-button[aria-pressed=true]) h3"))
-}
 
 test "a result shows whether its own casting is pinned, on its card, the board and the map" {
   set_time_limit(120s)
@@ -24,11 +13,11 @@ test "a result shows whether its own casting is pinned, on its card, the board a
   tab.click("Pin: {dike}")
   tab.click("Open: {boat}")
   tab.click("budget as the boat, and flood as the sea")
-  tab.click(on_board)
-  expect tab.texts(on_board) == ["Pinned"]
+  tab.click(pin_on_board)
+  expect tab.texts(pin_on_board) == ["Pinned"]
   expect tab.texts(css(".board label:has(.pin-mark) .parts")) == ["boat and sea"]
   tab.click("budget as the sea, and flood as the boat")
-  expect tab.texts(on_board) == ["Pin"]
+  expect tab.texts(pin_on_board) == ["Pin"]
   tab.press("escape")
   expect pinned_cards(tab) == [dike]
   tab.visit("/?tab=map&first=flood&second=budget")
@@ -52,8 +41,8 @@ test "a pin that couldn't be saved gets a notice, since the board covers the pag
   tab = open_tab("/")
   tab.click("Open: {boat}")
   tab.set_storage_full(true)
-  tab.click(on_board)
-  expect tab.has_text(css("[data-kind=warning]"), "Pinned “{boat}”. This couldn't be saved")
+  tab.click(pin_on_board)
+  expect tab.has_text(notice_of("warning"), "Pinned “{boat}”. This couldn't be saved")
 }
 
 fn captions(tab: BrowserTab) -> List<Text> { tab.texts(css("figcaption")) }
@@ -61,8 +50,8 @@ fn captions(tab: BrowserTab) -> List<Text> { tab.texts(css("figcaption")) }
 fn open_with_two_pairs() -> BrowserTab {
   tab = open_tab("/")
   pin_cards(tab, [boat, dike, tightrope])
-  tab.type(field(1, "Label for the leak"), "Pensions")
-  tab.type(field(1, "Caption"), "First draft")
+  tab.type(pin_field(1, "Label for the leak"), "Pensions")
+  tab.type(pin_field(1, "Caption"), "First draft")
   tab.visit("/?first=election&second=drought")
   pin_cards(tab, [eggs])
   tab.visit("/")
@@ -98,14 +87,14 @@ test "once an unpinning's notice has gone or been replaced, Pin makes a new pin"
   pin_cards(tab, [boat])
   expect tab.texts(css(".pair h2")) == ["budget and flood", "election and drought"]
   expect titles(tab) == [dike, tightrope, boat, eggs] and captions(tab).is_empty()
-  expect tab.value(field(3, "Label for the leak")) == ""
+  expect tab.value(pin_field(3, "Label for the leak")) == ""
 }
 
 test "after Unpin all, Pin brings back one with its words, and Undo the others" {
   set_time_limit(120s)
   tab = open_tab("/")
   pin_cards(tab, [boat, dike, tightrope])
-  for at, text in ["One", "Two", "Three"] { tab.type(field(at + 1, "Caption"), text) }
+  for at, text in ["One", "Two", "Three"] { tab.type(pin_field(at + 1, "Caption"), text) }
   tab.click("Unpin all for budget and flood")
   pin_cards(tab, [dike])
   expect titles(tab) == [dike] and captions(tab) == ["Two"]
@@ -117,10 +106,10 @@ test "Undo leaves alone a pin that she has already brought back and reworded" {
   set_time_limit(120s)
   tab = open_tab("/")
   pin_cards(tab, [boat, dike])
-  for at, text in ["One", "Two"] { tab.type(field(at + 1, "Caption"), text) }
+  for at, text in ["One", "Two"] { tab.type(pin_field(at + 1, "Caption"), text) }
   tab.click("Unpin all for budget and flood")
   pin_cards(tab, [dike])
-  tab.type(field(1, "Caption"), "")
+  tab.type(pin_field(1, "Caption"), "")
   tab.click("Undo")
   expect titles(tab) == [boat, dike] and captions(tab) == ["One"]
 }
@@ -198,7 +187,7 @@ test "however she pins and unpins, a pin keeps its place and words for as long a
 fn open_with_boat_unpinned(texts: [Str]) -> BrowserTab {
   tab = open_tab("/")
   pin_cards(tab, [boat, dike])
-  for at, text in texts { tab.type(field(at + 1, "Caption"), text) }
+  for at, text in texts { tab.type(pin_field(at + 1, "Caption"), text) }
   press_on_pin(tab, 1, "Unpin")
   tab
 }
@@ -218,13 +207,13 @@ test "pinning another card leaves an unpinning's notice, and its Undo" {
   pin_cards(tab, [tightrope])
   expect tab.count(notice) == 1 and tab.is_visible("Unpinned “{boat}”.")
   tab.click("Undo")
-  expect titles(tab) == [boat, dike, tightrope] and tab.value(field(1, "Caption")) == "One"
+  expect titles(tab) == [boat, dike, tightrope] and tab.value(pin_field(1, "Caption")) == "One"
 }
 
 test "a load ends an unpinning's notice, even if the file is blank, so Pin makes a new pin" {
-  file = save(open_tab("/", browser: "blank"))
+  file = save_to_file(open_tab("/", browser: "blank"))
   tab = open_with_boat_unpinned(["One"])
-  load(tab, file)
+  load_from_file(tab, file)
   expect tab.count(notice) == 1 and tab.is_visible("Loaded the file, but there's nothing in it.")
   pin_cards(tab, [boat])
   expect titles(tab) == [dike, boat] and captions(tab).is_empty()

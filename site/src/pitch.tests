@@ -1,35 +1,30 @@
 import json
 import test_tabs { BrowserTab, css, open_tab }
 import ./notebook { Notebook }
+import ./page_helpers {
+  boat, dike, eggs, house_of_cards, open_pitch, open_with_her_words, open_with_three_pins,
+  paper_sizes, pin_cards, pin_field, press_on_pin, tightrope,
+}
 import ./pins { Pin, Seat }
-import ./shortlist_view { open_with_three_pins, pin_cards, press_on_pin }
-import ./word_fields { field, open_with_her_words }
 
 with test_tabs
 
-const boat = "Bailing out a leaking boat"
-const dike = "The boy with his finger in the dike"
-
 // The titles on each sheet of the pitch sheet that's open.
-fn sheets(tab: BrowserTab) -> List<List<Text>> {
+fn titles_by_sheet(tab: BrowserTab) -> List<List<Text>> {
   List.filled_by(tab.count(css(".paper")), at => tab.texts(css(".paper:nth-of-type({at + 1}) h3")))
-}
-
-fn open_pitch(tab: BrowserTab, pair: Str = "budget and flood") {
-  tab.click("Pitch sheet for {pair}")
 }
 
 test "five roughs take two sheets, and each pair has a pitch sheet of its own" {
   tab = open_with_three_pins()
   tab.visit("/?first=flood&second=budget")
-  pin_cards(tab, ["Walking a tightrope", "A house of cards"])
+  pin_cards(tab, [tightrope, house_of_cards])
   open_pitch(tab)
-  expect sheets(tab)
-    == [["1. {boat}", "2. {dike}", "3. {boat}", "4. Walking a tightrope"], ["5. A house of cards"]]
+  expect titles_by_sheet(tab)
+    == [["1. {boat}", "2. {dike}", "3. {boat}", "4. {tightrope}"], ["5. {house_of_cards}"]]
   tab.visit("/?first=election&second=drought")
-  pin_cards(tab, ["All the eggs in one basket"])
+  pin_cards(tab, [eggs])
   open_pitch(tab, pair: "election and drought")
-  expect sheets(tab) == [["1. All the eggs in one basket"]]
+  expect titles_by_sheet(tab) == [["1. {eggs}"]]
 }
 
 test "the pitch sheet and its text have her labels, her caption and both chains" {
@@ -66,7 +61,7 @@ test "the text gives the subjects' labels first, and then the others in the scen
   tab = open_tab("/")
   pin_cards(tab, [boat])
   for (part, text) in [("boat", "City Hall"), ("bailer", "The Mayor"), ("leak", "Pensions")] {
-    tab.type(field(1, "Label for the {part}"), text)
+    tab.type(pin_field(1, "Label for the {part}"), text)
   }
 
   open_pitch(tab)
@@ -87,9 +82,9 @@ test "a pin that's on hold is left out, and the others are numbered from 1" {
   press_on_pin(tab, 2, "Strike out ceiling – the dike")
   press_on_pin(tab, 2, "Strike out system – the dike")
   open_pitch(tab)
-  expect sheets(tab) == [["1. {boat}", "2. {boat}"]]
+  expect titles_by_sheet(tab) == [["1. {boat}", "2. {boat}"]]
   tab.click("Undo")
-  expect sheets(tab) == [["1. {boat}", "2. {dike}", "3. {boat}"]]
+  expect titles_by_sheet(tab) == [["1. {boat}", "2. {dike}", "3. {boat}"]]
   expect tab.texts(css(".trail.first"))[1] == "budget → funding → school → system → the dike"
 }
 
@@ -98,14 +93,14 @@ test "an open pitch sheet follows another tab, until there's nothing to print or
   tab = open_with_her_words()
   press_on_pin(tab, 1, "Drawn lately")
   open_pitch(tab)
-  expect sheets(tab) == [["1. {dike}"]]
+  expect titles_by_sheet(tab) == [["1. {dike}"]]
   other = open_tab("/?tab=shortlist")
   press_on_pin(other, 2, "Strike out flood – rising water")
   tab.click("Copy as text")
   expect tab.copied() is some(text) and text.contains("1. {dike}") and not text.contains("rising")
   expect not tab.has_text(css(".pitch"), "rising") and not other.is_visible(nothing)
   press_on_pin(other, 2, "Drawn lately")
-  expect tab.has_text(css(".pitch"), nothing) and sheets(tab).is_empty()
+  expect tab.has_text(css(".pitch"), nothing) and titles_by_sheet(tab).is_empty()
   expect not tab.is_visible("Print") and not tab.is_visible("Copy as text")
   expect other.is_visible(nothing) and not other.is_visible("Pitch sheet for budget and flood")
 }
@@ -137,14 +132,13 @@ fn longest_notebook() -> Notebook {
   notebook
 }
 
-pub fn open_longest_pitch() -> BrowserTab {
+fn open_longest_pitch() -> BrowserTab {
   tab = open_tab("/?tab=shortlist")
   tab.store(:unsent, "notebook", json.encode(longest_notebook()))
   tab.click(css("[aria-label^='Pitch sheet for']"))
   tab
 }
 
-// The window stands for the part of a sheet that's inside its margins.
 test "four roughs fit one sheet either way up, with the longest captions and chains" {
   set_time_limit(120s)
   tab = open_longest_pitch()
@@ -154,8 +148,7 @@ test "four roughs fit one sheet either way up, with the longest captions and cha
   tab.set_printing(true)
   expect not tab.is_visible("The pitch sheet is copied.") and not tab.is_visible("Print")
 
-  // These are Letter and A4, upright and sideways.
-  for (width, height) in [(739, 979), (979, 739), (717, 1046), (1046, 717)] {
+  for (width, height) in paper_sizes {
     tab.resize(width, height)
     expect tab.bounding_box(css("html")).height <= F64(height)
     expect not tab.overflows_horizontally(css("html")) and not tab.is_visible(css(".pin"))
@@ -185,9 +178,9 @@ test "a pitch sheet stays open while another tab changes the order of the pairs"
   set_time_limit(120s)
   tab = open_with_three_pins()
   tab.visit("/?first=election&second=drought")
-  pin_cards(tab, ["All the eggs in one basket"])
+  pin_cards(tab, [eggs])
   tab.click(css(".pair:nth-child({each(1, 2)}) .primary"))
   before = tab.bounding_box(css(".pitch"))
-  pin_cards(open_tab("/"), ["Walking a tightrope"])
+  pin_cards(open_tab("/"), [tightrope])
   expect tab.count(css(".pitch:modal")) == 1 and tab.bounding_box(css(".pitch")).x == before.x
 }

@@ -1,6 +1,5 @@
 import test_tabs { BrowserTab, css, open_tab, wait }
-import ./app { titles }
-import ./own_links { link }
+import ./page_helpers { add_link, notice, titles }
 
 with test_tabs
 
@@ -8,8 +7,8 @@ const box = "Words to link to bus lanes"
 
 fn open_with_two_links(address: Str = "/?first=bus+lanes") -> BrowserTab {
   tab = open_tab(address)
-  link(tab, "bus lanes", "deficit")
-  link(tab, "bus lanes", "gridlock")
+  add_link(tab, "bus lanes", "deficit")
+  add_link(tab, "bus lanes", "gridlock")
   tab
 }
 
@@ -60,8 +59,8 @@ test "a link that was struck out is put back struck out" {
 test "Undo keeps a link that she has added since, and doubles none" {
   tab = open_with_two_links()
   remove(tab, "deficit")
-  link(tab, "bus lanes", "road")
-  link(tab, "bus lanes", "deficit")
+  add_link(tab, "bus lanes", "road")
+  add_link(tab, "bus lanes", "deficit")
   remove(tab, "gridlock")
   expect tab.is_visible("Removed bus lanes – gridlock.")
   remove(tab, "deficit")
@@ -72,7 +71,7 @@ test "Undo keeps a link that she has added since, and doubles none" {
 
 test "Undo leaves out a link whose notice had gone" {
   tab = open_with_two_links("/?first=bus+lanes&linking=true")
-  link(tab, "flood", "mud")
+  add_link(tab, "flood", "mud")
   remove(tab, "gridlock")
   match each("ran out", "dismissed", "a strike", "a rest", "another subject") {
     "ran out" => {
@@ -99,8 +98,8 @@ test "the notebook's Remove joins a chip's notice, and Undo keeps another tab's 
   remove(tab, "gridlock")
   tab.click("Remove your links from bus lanes")
   other = open_tab("/?first=bus+lanes")
-  link(other, "bus lanes", "road")
-  link(other, "bus lanes", "deficit")
+  add_link(other, "bus lanes", "road")
+  add_link(other, "bus lanes", "deficit")
   other.click(css(".metaphor:first-child [aria-label='Strike out bus lanes – deficit']"))
   tab.click("Undo")
   expect chips(other) == ["road", "deficit (struck out)", "gridlock"] and chips(tab) == chips(other)
@@ -109,10 +108,10 @@ test "the notebook's Remove joins a chip's notice, and Undo keeps another tab's 
 test "a removal that couldn't be saved says so, and can still be undone" {
   tab = open_with_two_links()
   tab.set_storage_full(true)
-  link(tab, "bus lanes", "road")
-  link(tab, "bus lanes", "traffic")
+  add_link(tab, "bus lanes", "road")
+  add_link(tab, "bus lanes", "traffic")
   remove(tab, "road")
-  expect tab.has_text(css("[data-kind]"), "Removed bus lanes – road. This couldn't be saved")
+  expect tab.has_text(notice, "Removed bus lanes – road. This couldn't be saved")
   tab.click("Undo")
   expect chips(tab) == ["deficit", "gridlock", "traffic", "road"]
 }
@@ -121,7 +120,7 @@ test "Undo and the offer fit a phone, even with the longest of subjects" {
   subject = "w".repeat(29)
   tab = open_tab("/?first={subject}")
   tab.resize(360, 740)
-  link(tab, subject, "deficit")
+  add_link(tab, subject, "deficit")
   tab.visit("/?first={subject}s")
   remove(tab, "deficit")
   for button in ["Undo", "Keep “{subject}s”"] {

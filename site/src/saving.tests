@@ -2,12 +2,11 @@
 // tab has to show all that's saved, with its own unsaved changes on top, and to save when it can.
 import random
 import test_tabs { BrowserTab, css, open_tab, wait }
+import ./page_helpers { add_link, boat, dike, show_notebook, unsaved_warning }
 
 with test_tabs
 
 const address = "/?tab=notebook&reach=close"
-const boat = "Bailing out a leaking boat"
-const dike = "The boy with his finger in the dike"
 
 // Something that's either in the notebook or not, by the words that it's listed under.
 type Note = strike(Text) | rest(Text) | own(Text)
@@ -38,13 +37,10 @@ fn add(tab: BrowserTab, note: Note) {
   match note {
     :strike(link) => tab.click("Strike out {link}")
     :rest(title) => tab.click("Drawn lately: {title}")
-    :own(word) => {
-      tab.type("Words to link to budget", word)
-      tab.press("enter")
-    }
+    :own(word) => add_link(tab, "budget", word)
   }
 
-  tab.click(css("[role=tab]:last-child"))
+  show_notebook(tab)
 }
 
 fn take_back(tab: BrowserTab, note: Note) {
@@ -93,10 +89,10 @@ test "no change is lost or undone by another tab, however the saves fail" {
     wait(600ms)
     for i, tab in tabs {
       expect listed(tab) == model.shown(i)
-      if not model.unsaved[i].is_empty() { expect tab.count(css(".unsaved")) == 1 }
+      if not model.unsaved[i].is_empty() { expect tab.count(unsaved_warning) == 1 }
     }
 
-    if has_room { expect tabs[at].count(css(".unsaved")) == 0 }
+    if has_room { expect tabs[at].count(unsaved_warning) == 0 }
   }
 
   expect listed(open_tab(address)) == model.saved

@@ -2,9 +2,9 @@
 // what a view draws, so this reads every card back after each step.
 import random
 import test_tabs { BrowserTab, css, open_tab, wait }
-import ./app { titles }
 import ./catalog { catalog }
 import ./notebook { Notebook, day }
+import ./page_helpers { show_notebook, titles }
 import ./search { Brief, Metaphor, find }
 import ./web { Link, Web }
 
@@ -56,7 +56,7 @@ fn expect_shown(tab: BrowserTab, window: Window, model: Model) {
 }
 
 fn in_notebook(tab: BrowserTab, button: Str) {
-  tab.click(css("[role=tab]:last-child"))
+  show_notebook(tab)
   tab.click(button)
   tab.click("Sketches")
 }

@@ -1,15 +1,11 @@
 import test_tabs { BrowserTab, css, open_tab, wait }
-import ./app { titles }
-import ./desk { link_on }
-import ./own_links { link }
-import ./pin_button { pinned_cards }
+import ./page_helpers {
+  add_link, boat, chain_on_pin, dike, eggs, house_of_cards, link_on, on_pin, open_with_three_pins,
+  pin_cards, pin_count, pinned_cards, press_on_pin, show_shortlist, standings, tightrope, titles,
+  watering_can,
+}
 
 with test_tabs
-
-const boat = "Bailing out a leaking boat"
-const dike = "The boy with his finger in the dike"
-const shortlist_tab = css("[role=tab]:nth-child(3)")
-const count = css("[role=tab]:nth-child(3) .badge")
 
 const three_casts: List<Text> = [
   "budget as the boat, and flood as the sea",
@@ -17,53 +13,13 @@ const three_casts: List<Text> = [
   "budget as the leak, and flood as the sea",
 ]
 
-// The ticket's first case, which most of the others go on from. It ends on the Shortlist.
-pub fn open_with_three_pins() -> BrowserTab {
-  tab = open_tab("/")
-  tab.click("Open: {boat}")
-  tab.click("budget as the boat, and flood as the sea")
-  tab.click(css(".board .pin-button"))
-  tab.press("escape")
-  pin_cards(tab, [dike, boat])
-  tab
-}
-
-pub fn pin_cards(tab: BrowserTab, cards: [Str]) {
-  tab.click("Sketches")
-  for title in cards {
-    wait(1s)
-    tab.click("Pin: {title}")
-  }
-
-  show_shortlist(tab)
-}
-
-pub fn show_shortlist(tab: BrowserTab) { tab.click(shortlist_tab) }
-
-// Something on one of the first pair's pins, which are counted from 1.
-pub fn on_pin(number: Int, selector: Str) -> Text {
-  css(".pair:first-child .pin:nth-child({number}) {selector}")
-}
-
-// The wait keeps the press from being taken for half of a double click.
-pub fn press_on_pin(tab: BrowserTab, number: Int, label: Str) {
-  wait(1s)
-  tab.click(on_pin(number, "[aria-label^=\"{label}\"]"))
-}
-
-pub fn chain_on_pin(tab: BrowserTab, number: Int, side: Str) -> List<Text> {
-  tab.texts(on_pin(number, ".chain.{side} .stop"))
-}
-
 fn casts(tab: BrowserTab) -> List<Text> { tab.texts(css(".pin .gist")) }
-
-pub fn standings(tab: BrowserTab) -> List<Text> { tab.texts(css(".pin .facts")) }
 
 test "her pins are listed in the order that she pinned them, and the search is as it was" {
   before = titles(open_tab("/", browser: "blank"))
   tab = open_with_three_pins()
   for _ in 0..2 {
-    expect tab.texts(count) == ["3"] and tab.texts(css(".pair h2")) == ["budget and flood"]
+    expect tab.texts(pin_count) == ["3"] and tab.texts(css(".pair h2")) == ["budget and flood"]
     expect titles(tab) == [boat, dike, boat] and casts(tab) == three_casts
     tab.click("Sketches")
     expect titles(tab) == before and before.size == 20
@@ -76,13 +32,13 @@ test "swapped subjects are the same pair, and the pair that she last pinned for 
   tab = open_with_three_pins()
   tab.visit("/?first=flood&second=budget")
   expect pinned_cards(tab) == [boat, dike]
-  pin_cards(tab, ["Walking a tightrope", "A house of cards"])
-  expect tab.texts(count) == ["5"] and tab.texts(css(".pair h2")) == ["budget and flood"]
+  pin_cards(tab, [tightrope, house_of_cards])
+  expect tab.texts(pin_count) == ["5"] and tab.texts(css(".pair h2")) == ["budget and flood"]
   expect casts(tab)[3] == "budget as the rope, and flood as the drop"
   tab.visit("/?first=election&second=drought")
-  pin_cards(tab, ["All the eggs in one basket"])
+  pin_cards(tab, [eggs])
   expect tab.texts(css(".pair h2")) == ["election and drought", "budget and flood"]
-  expect tab.texts(count) == ["6"] and titles(tab)[0] == "All the eggs in one basket"
+  expect tab.texts(pin_count) == ["6"] and titles(tab)[0] == eggs
 }
 
 test "a strike recasts the card, but a pin keeps its parts and finds another chain" {
@@ -118,12 +74,11 @@ test "a pin takes chains of up to four links, and is on hold while it has none" 
 }
 
 test "a pin is on hold while the link of her own that it needs is removed" {
-  can = "Fighting a fire with a watering can"
   tab = open_tab("/?first=gates&first_typed=gates")
-  link(tab, "gates", "charity")
+  add_link(tab, "gates", "charity")
   tab.visit("/?first=pandemic&second=gates")
-  expect titles(tab).size == 6 and titles(tab)[0] == can
-  pin_cards(tab, [can])
+  expect titles(tab).size == 6 and titles(tab)[0] == watering_can
+  pin_cards(tab, [watering_can])
   expect casts(tab) == ["pandemic as the fire, and gates as the watering can"]
   tab.click("Remove: charity")
   expect tab.texts(css(".hold p")) == ["gates no longer reaches the watering can."]
@@ -148,21 +103,21 @@ test "a pin whose scene is out for today says so, and returns at midnight" {
 test "Undo puts an unpinned pin back in its place" {
   tab = open_with_three_pins()
   press_on_pin(tab, 2, "Unpin")
-  expect titles(tab) == [boat, boat] and tab.texts(count) == ["2"]
-  pin_cards(tab, ["Walking a tightrope"])
+  expect titles(tab) == [boat, boat] and tab.texts(pin_count) == ["2"]
+  pin_cards(tab, [tightrope])
   tab.click("Undo")
-  expect titles(tab) == [boat, dike, boat, "Walking a tightrope"]
+  expect titles(tab) == [boat, dike, boat, tightrope]
 }
 
 test "Unpin all leaves the other pairs, and any pin that a frozen tab hasn't shown her" {
   tab = open_with_three_pins()
   tab.visit("/?first=election&second=drought")
-  pin_cards(tab, ["All the eggs in one basket"])
+  pin_cards(tab, [eggs])
   elsewhere = open_tab("/", browser: "elsewhere")
   elsewhere.store(:unsent, "notebook", tab.stored(:unsent, "notebook"))
-  pin_cards(elsewhere, ["Walking a tightrope"])
+  pin_cards(elsewhere, [tightrope])
   tab.store(:unsent, "notebook", elsewhere.stored(:unsent, "notebook"), is_heard: false)
   tab.click("Unpin all for budget and flood")
   expect tab.is_visible("Unpinned 3 roughs.")
-  expect titles(tab) == ["Walking a tightrope", "All the eggs in one basket"]
+  expect titles(tab) == [tightrope, eggs]
 }

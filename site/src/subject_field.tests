@@ -1,16 +1,7 @@
 import test_tabs { BrowserTab, css, open_tab, wait }
-import ./app { titles, top_chain }
-import ./own_links { link }
+import ./page_helpers { add_link, boat, dike, enter_subject, titles, top_chain, watering_can }
 
 with test_tabs
-
-const dike = "The boy with his finger in the dike"
-const can = "Fighting a fire with a watering can"
-
-pub fn enter(tab: BrowserTab, field: Str, text: Str) {
-  tab.type("{field} subject", text)
-  tab.press("enter")
-}
 
 fn offers(tab: BrowserTab) -> List<Text> { tab.texts(css(".offer button")) }
 
@@ -28,22 +19,22 @@ fn expect_unlinked(tab: BrowserTab, subject: Str) {
 
 fn open_with_gates_kept() -> BrowserTab {
   tab = open_tab("/?second=pandemic")
-  enter(tab, "First", "Gates")
+  enter_subject(tab, "First", "Gates")
   tab.click("Keep “gates”")
   tab
 }
 
 fn open_with_gates_linked() -> BrowserTab {
   tab = open_with_gates_kept()
-  link(tab, "gates", "billionaire")
-  link(tab, "gates", "charity")
+  add_link(tab, "gates", "billionaire")
+  add_link(tab, "gates", "charity")
   tab
 }
 
 test "a subject that's taken for another word can be kept, and still is after a reload" {
   tab = open_tab("/")
-  enter(tab, "First", "Gates")
-  enter(tab, "Second", "pandemic")
+  enter_subject(tab, "First", "Gates")
+  enter_subject(tab, "Second", "pandemic")
   expect found(tab) == (4, dike, "gate, pandemic") and offers(tab) == ["Keep “gates”"]
   expect tab.texts(css(".offer.first span")) == ["“gates” is taken for gate."]
   tab.click("Keep “gates”")
@@ -55,21 +46,22 @@ test "a subject that's taken for another word can be kept, and still is after a 
 test "a kept subject with links is found by typing it, and so is the web's word" {
   set_time_limit(120s)
   tab = open_with_gates_linked()
-  expect found(tab) == (8, can, "gates, pandemic") and top_chain(tab, "first")[0] == "gates"
+  expect found(tab) == (8, watering_can, "gates, pandemic")
+    and top_chain(tab, "first")[0] == "gates"
   expect tab.texts(css(".facts"))[0].contains("4 links")
-  enter(tab, "First", "gate")
+  enter_subject(tab, "First", "gate")
   expect found(tab) == (4, dike, "gate, pandemic") and offers(tab).is_empty()
-  enter(tab, "First", "Gates")
-  expect found(tab) == (8, can, "gates, pandemic") and offers(tab).is_empty()
-  tab.click("Open: {can}")
+  enter_subject(tab, "First", "Gates")
+  expect found(tab) == (8, watering_can, "gates, pandemic") and offers(tab).is_empty()
+  tab.click("Open: {watering_can}")
   tab.click("Copy notes")
-  expect (tab.copied() else "").starts_with("{can}: gates as the ")
+  expect (tab.copied() else "").starts_with("{watering_can}: gates as the ")
 }
 
 test "a kept subject is still itself for someone else, and once its links have gone" {
   tab = open_with_gates_linked()
-  enter(tab, "First", "gate")
-  enter(tab, "First", "Gates")
+  enter_subject(tab, "First", "gate")
+  enter_subject(tab, "First", "Gates")
   expect_unlinked(open_tab(tab.address(), browser: "editor"), "gates")
   tab.click("Remove: billionaire")
   wait(1s)
@@ -81,12 +73,12 @@ test "a kept subject is still itself for someone else, and once its links have g
 
 test "two subjects that are taken for the same word can each be kept" {
   tab = open_tab("/")
-  enter(tab, "First", "the King")
-  enter(tab, "Second", "Queen")
+  enter_subject(tab, "First", "the King")
+  enter_subject(tab, "Second", "Queen")
   expect tab.is_visible("That's the same subject twice")
   expect offers(tab) == ["Keep “king”", "Keep “queen”"]
   tab.click("Keep “king”")
-  link(tab, "king", "throne")
+  add_link(tab, "king", "throne")
   expect found(tab) == (1, "King Canute and the tide", "king, monarchy")
   tab.click("Keep “queen”")
   tab.reload()
@@ -98,14 +90,14 @@ test "other spaces and hyphens bring the offer, and capitals or an article don't
   for (typed, answer) in [
     ("heat wave", (13, "Skating on thin ice", "heatwave, flood")),
     ("cover up", (6, "Sweeping it under the rug", "cover-up, flood")),
-    ("trade-war", (12, "Bailing out a leaking boat", "trade war, flood")),
+    ("trade-war", (12, boat, "trade war, flood")),
   ] {
-    enter(tab, "First", typed)
+    enter_subject(tab, "First", typed)
     expect found(tab) == (answer.0, answer.1, answer.2) and offers(tab) == ["Keep “{typed}”"]
   }
 
   for typed in ["The Budget", "  a  BUDGÉT "] {
-    enter(tab, "First", typed)
+    enter_subject(tab, "First", typed)
     expect titles(tab).size == 20 and offers(tab).is_empty()
   }
 }
@@ -115,19 +107,19 @@ test "the offer stays until she changes that subject" {
   tab.type("First subject", "Gates")
   tab.press("tab")
   expect tab.is_focused("Second subject")
-  enter(tab, "Second", "pandemic")
+  enter_subject(tab, "Second", "pandemic")
   tab.press_in("First subject", "enter")
   tab.click("Map")
   wait(1m)
   tab.reload()
   expect offers(tab) == ["Keep “gates”"] and tab.value("First subject") == "gate"
   match each("the web's word", "a suggestion", "an unknown word", "a surprise") {
-    "the web's word" => enter(tab, "First", "gate")
+    "the web's word" => enter_subject(tab, "First", "gate")
     "a suggestion" => {
       tab.type("First subject", "Gates")
       tab.click(css("[role=option]", text: "gate"))
     }
-    "an unknown word" => enter(tab, "First", "zeppelin")
+    "an unknown word" => enter_subject(tab, "First", "zeppelin")
     else => tab.click("Surprise me")
   }
 
@@ -150,13 +142,13 @@ test "a kept subject with no links outlasts a visit to its field, and being type
 test "a kept subject shares neither links nor strikes with the web's word" {
   tab = open_tab("/?first=gate&second=pandemic")
   word = top_chain(tab, "first")[1]
-  enter(tab, "First", "Gates")
+  enter_subject(tab, "First", "Gates")
   tab.click("Keep “gates”")
-  link(tab, "gates", word)
+  add_link(tab, "gates", word)
   tab.click(css(".metaphor:first-child [aria-label='Strike out gates – {word}']"))
   expect titles(tab).is_empty()
-  link(tab, "gates", "billionaire")
-  enter(tab, "First", "gate")
+  add_link(tab, "gates", "billionaire")
+  enter_subject(tab, "First", "gate")
   expect found(tab) == (4, dike, "gate, pandemic") and top_chain(tab, "first")[1] == word
 }
 
@@ -180,22 +172,22 @@ test "an older address still works, and its subject outlasts her last link from 
 test "what was taken for a subject of her own stays that subject when its last link goes" {
   tab = open_tab("/")
   tab.store(:unsent, "notebook", `{"own":{"king":["throne"]}}`)
-  enter(tab, "First", "Kings")
+  enter_subject(tab, "First", "Kings")
   tab.click("Remove: throne")
   expect tab.is_visible("Nothing leads from “king” yet") and offers(tab) == ["Keep “kings”"]
 }
 
 test "a name that's spelled like a word of the web needs a longer one" {
   tab = open_tab("/")
-  enter(tab, "First", "ICE")
+  enter_subject(tab, "First", "ICE")
   expect top_chain(tab, "first")[0] == "ice" and offers(tab).is_empty()
-  enter(tab, "First", "ICE agents")
+  enter_subject(tab, "First", "ICE agents")
   expect_unlinked(tab, "ice agents")
 }
 
 test "an article is dropped with no offer, even from a name that needs it" {
   tab = open_tab("/")
-  enter(tab, "First", "A levels")
+  enter_subject(tab, "First", "A levels")
   expect_unlinked(tab, "levels")
 }
 

@@ -1,32 +1,19 @@
 import random
 import test_tabs { BoundingBox, BrowserTab, css, open_tab, wait }
-import ./app { titles }
-import ./shortlist_view {
-  chain_on_pin, on_pin, open_with_three_pins, pin_cards, press_on_pin, show_shortlist, standings,
+import ./page_helpers {
+  boat, chain_on_pin, dike, her_caption, house_of_cards, on_pin, open_with_her_words,
+  open_with_three_pins, pin_cards, pin_field, press_on_pin, show_shortlist, standings, tightrope,
+  titles, unsaved_warning,
 }
 
 with test_tabs
 
-const boat = "Bailing out a leaking boat"
-const dike = "The boy with his finger in the dike"
-const progress = "We're making real progress."
 const her_labels: List<Text> = ["City budget", "flood", "The Mayor"]
-
-pub fn field(number: Int, name: Str) -> Text { on_pin(number, "input[aria-label^='{name}']") }
 
 fn labels(tab: BrowserTab, number: Int) -> List<Text> { tab.texts(on_pin(number, ".label text")) }
 
-// The ticket's third case.
-pub fn open_with_her_words() -> BrowserTab {
-  tab = open_with_three_pins()
-  tab.type(field(1, "Label for the boat"), "City budget")
-  tab.type(field(1, "Label for the bailer"), "The Mayor")
-  tab.type(field(1, "Caption"), progress)
-  tab
-}
-
 fn expect_her_words(tab: BrowserTab) {
-  expect labels(tab, 1) == her_labels and tab.texts(on_pin(1, "figcaption")) == [progress]
+  expect labels(tab, 1) == her_labels and tab.texts(on_pin(1, "figcaption")) == [her_caption]
 }
 
 test "her words go on that pin alone, and a subject's blank label goes back to the subject" {
@@ -40,33 +27,33 @@ test "her words go on that pin alone, and a subject's blank label goes back to t
 
   tab.click("Sketches")
   expect tab.texts(css(".metaphor:first-child .label text")) == ["budget", "flood"]
-  expect not tab.is_visible(progress)
+  expect not tab.is_visible(her_caption)
   show_shortlist(tab)
   blank = each("", " \u{a0} ")
-  tab.type(field(1, "Label for the boat"), blank)
+  tab.type(pin_field(1, "Label for the boat"), blank)
   expect labels(tab, 1) == ["budget", "flood", "The Mayor"]
-  tab.type(field(1, "Label for the bailer"), blank)
+  tab.type(pin_field(1, "Label for the bailer"), blank)
   expect labels(tab, 1) == ["budget", "flood"]
 }
 
 test "a label takes 30 characters and a caption 140, just as she types them" {
   tab = open_with_three_pins()
   typed = " <b>McÉ  & co</b> "
-  tab.type(field(1, "Label for the sea"), typed)
-  tab.paste(field(1, "Label for the leak"), "🌊".repeat(31))
-  tab.type(field(1, "Label for the boat"), "0123456789".repeat(4))
-  tab.paste(field(1, "Caption"), "0123456789".repeat(15))
+  tab.type(pin_field(1, "Label for the sea"), typed)
+  tab.paste(pin_field(1, "Label for the leak"), "🌊".repeat(31))
+  tab.type(pin_field(1, "Label for the boat"), "0123456789".repeat(4))
+  tab.paste(pin_field(1, "Caption"), "0123456789".repeat(15))
   for _ in 0..2 {
-    expect tab.value(field(1, "Label for the sea")) == typed
-    expect tab.value(field(1, "Label for the leak")) == "🌊".repeat(30)
-    expect tab.value(field(1, "Label for the boat")) == "0123456789".repeat(3)
-    expect tab.value(field(1, "Caption")) == "0123456789".repeat(14)
+    expect tab.value(pin_field(1, "Label for the sea")) == typed
+    expect tab.value(pin_field(1, "Label for the leak")) == "🌊".repeat(30)
+    expect tab.value(pin_field(1, "Label for the boat")) == "0123456789".repeat(3)
+    expect tab.value(pin_field(1, "Caption")) == "0123456789".repeat(14)
     tab.reload()
   }
 }
 
-const leak = field(1, "Label for the leak")
-const caption = field(1, "Caption")
+const leak = pin_field(1, "Label for the leak")
+const caption = pin_field(1, "Caption")
 const full_label = "The Department of Public Works"
 
 fn open_with_words(target: Str, text: Str) -> BrowserTab {
@@ -212,15 +199,15 @@ test "one Undo brings back a pair's pins and words, and no pin is lost to a fail
   expect_her_words(tab)
 
   tab.set_storage_full(true)
-  pin_cards(tab, ["Walking a tightrope"])
-  expect tab.has_text(css(".unsaved"), "couldn't save your notebook")
+  pin_cards(tab, [tightrope])
+  expect tab.has_text(unsaved_warning, "couldn't save your notebook")
   tab.set_storage_full(false)
   other = open_tab("/")
-  pin_cards(other, ["A house of cards"])
+  pin_cards(other, [house_of_cards])
   for _ in 0..2 {
     for window in [tab, other] {
-      expect titles(window) == [boat, dike, boat, "Walking a tightrope", "A house of cards"]
-      expect window.count(css(".unsaved")) == 0
+      expect titles(window) == [boat, dike, boat, tightrope, house_of_cards]
+      expect window.count(unsaved_warning) == 0
       expect_her_words(window)
       window.reload()
     }
@@ -230,11 +217,11 @@ test "one Undo brings back a pair's pins and words, and no pin is lost to a fail
 test "words that couldn't be saved outlast another tab's words on the same pin" {
   tab = open_with_three_pins()
   tab.set_storage_full(true)
-  tab.type(field(1, "Label for the boat"), "City budget")
-  tab.type(field(1, "Caption"), progress)
+  tab.type(pin_field(1, "Label for the boat"), "City budget")
+  tab.type(pin_field(1, "Caption"), her_caption)
   tab.set_storage_full(false)
   other = open_tab("/?tab=shortlist")
-  other.type(field(1, "Label for the bailer"), "The Mayor")
+  other.type(pin_field(1, "Label for the bailer"), "The Mayor")
   expect_her_words(tab)
   other.reload()
   expect_her_words(other)
@@ -254,8 +241,8 @@ test "on a phone, the longest labels stay in their boxes and the frame, and cove
   expect not tab.overflows_horizontally(css("[role=tablist]"))
   for text in ["W".repeat(30), "🌊".repeat(30), "The Department of Public Works", "i"] {
     for part in ["boat", "sea", "bailer", "leak"] {
-      tab.type(field(1, "Label for the {part}"), "")
-      tab.paste(field(1, "Label for the {part}"), text)
+      tab.type(pin_field(1, "Label for the {part}"), "")
+      tab.paste(pin_field(1, "Label for the {part}"), text)
     }
 
     frame = tab.bounding_box(on_pin(1, ".sketch"))
@@ -272,7 +259,7 @@ test "on a phone, the longest labels stay in their boxes and the frame, and cove
 
 test "each label points to its own part" {
   tab = open_with_her_words()
-  tab.type(field(1, "Label for the leak"), "Pensions")
+  tab.type(pin_field(1, "Label for the leak"), "Pensions")
   expect labels(tab, 1) == ["City budget", "flood", "The Mayor", "Pensions"]
 
   // These run from the labels to the points of the boat, the sea, the bailer and the leak.
