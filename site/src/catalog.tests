@@ -1,5 +1,6 @@
 import ./drawings
-import ./notebook { Notebook, day }
+import ./notebook { Notebook }
+import ./rule_helpers { day }
 import ./search { Brief, find }
 
 test "a budget and a flood suggest bailing out a leaking boat" {

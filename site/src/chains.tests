@@ -1,16 +1,4 @@
-// Each path, such as "a b c", joins its words in both directions.
-pub fn web_of(paths: [Str], general: [Str] = []) -> Web {
-  var links = List<Link>()
-  for path in paths {
-    words = path.words().list()
-    for i in 1..words.size {
-      link = Link.between(words[i - 1], words[i])
-      links.extend([link, link.reversed()])
-    }
-  }
-
-  Web { links, general: Set.of(general.map(word => Stop.word(word))) }
-}
+import ./rule_helpers { web_of }
 
 fn route(web: Web, from: Str, to: Str, reach: Size = 3) -> Text? {
   found = best_chains(web, :word(from), reach)

@@ -1,9 +1,9 @@
 import ./catalog { catalog }
-import ./notebook { day }
+import ./rule_helpers { day }
 import ./search { Brief, find }
 import ./web { Link }
 
-const dike = "finger-in-the-dike"
+const dike_id = "finger-in-the-dike"
 const budget = Seat { subject: "budget", part: "dike" }
 const flood = Seat { subject: "flood", part: "sea" }
 
@@ -29,11 +29,11 @@ test "every casting that a far-fetched search finds has the same chains as a pin
 test "a pin that's on hold gives every reason" {
   var notebook = Notebook()
   for word in ["ceiling", "system"] {
-    notebook.strike(Link { from: :word(word), to: Stop.part(dike, "dike") })
+    notebook.strike(Link { from: :word(word), to: Stop.part(dike_id, "dike") })
   }
 
-  notebook.set_aside(dike, :passed, day("2027-01-08"))
-  (pin, rest) = (Pin(dike, flood, budget), Rest { reason: :passed, since: day("2027-01-08") })
+  notebook.set_aside(dike_id, :passed, day("2027-01-08"))
+  (pin, rest) = (Pin(dike_id, flood, budget), Rest { reason: :passed, since: day("2027-01-08") })
   expect standing(notebook, pin) == :on_hold(Hold { rest, unreached: [budget] })
   expect standing(notebook, pin, today: "2027-01-09")
     == :on_hold(Hold { rest: none, unreached: [budget] })
@@ -43,6 +43,6 @@ test "a pin whose scene or part has left the catalog is on hold" {
   expect standing(Notebook(), Pin("gone", budget, flood))
     == :on_hold(Hold { rest: none, unreached: [budget, flood] })
   gone = Seat { ..flood, part: "gone" }
-  expect standing(Notebook(), Pin(dike, budget, gone))
+  expect standing(Notebook(), Pin(dike_id, budget, gone))
     == :on_hold(Hold { rest: none, unreached: [gone] })
 }

@@ -1,4 +1,4 @@
-pub fn day(text: Str) -> Date { Date.parse(text) else panic("{text} isn't a date") }
+import ./rule_helpers { blanks, day, notebook_with_words, worded_pin, wordings }
 
 test "a link is struck out once, and can be restored from either end" {
   var notebook = Notebook()
@@ -103,4 +103,21 @@ test "a load keeps the rest that ends later, whichever of the two has it" {
   notebook.apply(:load(file))
   expect notebook.rests.get("ark") == Rest { reason: :drawn, since: day("2027-01-08") }
   expect notebook.rests.get("dike") == Rest { reason: :passed, since: day("2027-01-20") }
+}
+
+test "a load or an Undo fills in just the words that are blank" {
+  for spot in [Spot.caption, Spot.label("leak")] {
+    for hers in wordings {
+      for filed in wordings {
+        file = notebook_with_words(spot, filed)
+        var loaded = notebook_with_words(spot, hers), undone = notebook_with_words(spot, hers)
+        loaded.apply(:load(file))
+        undone.apply(:shortlist(:put_back(file.shortlist.entries)))
+        for notebook in [loaded, undone] {
+          text = notebook.shortlist.words_on(worded_pin).at(spot)
+          expect text == if blanks.has(hers) and filed != "" { filed } else { hers }
+        }
+      }
+    }
+  }
 }

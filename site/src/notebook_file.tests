@@ -1,5 +1,5 @@
-import ./notebook { day }
 import ./pins { Pin, Seat }
+import ./rule_helpers { day }
 import ./web { Link }
 
 fn her_notebook() -> Notebook {

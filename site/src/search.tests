@@ -1,5 +1,4 @@
-import ./chains { web_of }
-import ./notebook { day }
+import ./rule_helpers { day, web_of }
 import ./scenes { Part }
 import ./web { Link, Stop }
 

@@ -3,8 +3,9 @@
 import random
 import test_tabs { BrowserTab, css, open_tab, wait }
 import ./catalog { catalog }
-import ./notebook { Notebook, day }
+import ./notebook { Notebook }
 import ./page_helpers { show_notebook, titles }
+import ./rule_helpers { day }
 import ./search { Brief, Metaphor, find }
 import ./web { Link, Web }
 
