@@ -59,7 +59,7 @@ pub fn Shortlist.apply(edit self, change: PinChange) {
 }
 
 pub fn Shortlist.is_well_formed(self) -> Bool {
-  @entries.all((pin, entry) => pin.is_well_formed() and is_time(entry.turn) and entry.words.fit())
+  @entries.all((pin, entry) => pin.is_well_formed() and is_time(entry.turn) and entry.words.are_within_limits())
     and @last_turns.all((_, turn) => is_time(turn))
 }
 

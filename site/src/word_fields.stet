@@ -1,7 +1,8 @@
 // The fields in which she words a pin. Each key that she presses is saved.
 import ./desk
+import ./editing { fitted }
 import ./rough { Rough }
-import ./words { Spot, fitted }
+import ./words { Spot }
 
 pub view WordFields(rough: Rough) {
   <div class="words" role="group" aria-label="Your words">
