@@ -1,7 +1,4 @@
 // The links of her own that one Undo would put back.
-import ./merging { has_word }
-import ./notebook { Notebook }
-import ./web { Link }
 
 pub data Removal { subject: Text, words: List<Text> }
 
@@ -24,44 +21,4 @@ pub fn Removal.after(self, earlier: Removal?, linked: [Text]) -> Removal {
 
   // Backspace works from the end, so this is the order that the chips were in.
   Removal { ..self, words: @words + other.words.filter(word => not linked.has(word)) }
-}
-
-// She removes some of a subject's links, adds some, removes some more and presses Undo. She then
-// has just what she began with and what she added, and no strike has changed.
-pub proof fn undo_loses_nothing(
-  start: Notebook,
-  subject: Text,
-  first: List<Text>,
-  added: List<Text>,
-  second: List<Text>,
-) {
-  require every word in first { has_word(start.own, subject, word) }
-  require every word in second { has_word(start.own, subject, word) or added.has(word) }
-
-  spec end = after_undo(start, subject, first, added, second)
-  claim every other: Text, word: Text {
-    has_word(end.own, other, word)
-      == (has_word(start.own, other, word) or (other == subject and added.has(word)))
-  }
-
-  claim every link: Link { end.has_struck(link) == start.has_struck(link) }
-}
-
-// Only the proof above calls this. It isn't a spec function, since those can't assume that `apply`
-// returns.
-fn after_undo(
-  start: Notebook,
-  subject: Text,
-  first: List<Text>,
-  added: List<Text>,
-  second: List<Text>,
-) -> Notebook {
-  var notebook = start
-  notebook.apply(:dissociate(subject, first))
-  notebook.apply(:associate(subject, added))
-  earlier = Removal { subject, words: first }
-  both = Removal { subject, words: second }.after(earlier, notebook.words_for(subject))
-  notebook.apply(:dissociate(subject, second))
-  notebook.apply(:associate(both.subject, both.words))
-  notebook
 }

@@ -2,7 +2,6 @@
 import json { Json }
 import ./merging { gathered, later }
 import ./pins { Pair, Pin }
-import ./undo { Undo, pinning }
 import ./words { Spot, Words, is_blank }
 
 // `turn` gives a pin its place among the others. It's the time of pinning in milliseconds, so that
@@ -59,8 +58,9 @@ pub fn Shortlist.apply(edit self, change: PinChange) {
 }
 
 pub fn Shortlist.is_well_formed(self) -> Bool {
-  @entries.all((pin, entry) => pin.is_well_formed() and is_time(entry.turn) and entry.words.are_within_limits())
-    and @last_turns.all((_, turn) => is_time(turn))
+  @entries.all(
+    (pin, entry) => pin.is_well_formed() and is_time(entry.turn) and entry.words.are_within_limits()
+  ) and @last_turns.all((_, turn) => is_time(turn))
 }
 
 // A turn that's far larger than any time could leave no later one for her next pin.
@@ -88,7 +88,7 @@ fn Shortlist.write(edit self, pin: Pin, spot: Spot, text: Str) {
   if edit @entries.get(pin) is some(entry) { entry.words.write(spot, text) }
 }
 
-fn Shortlist.last_turn(self, pair: Pair) -> Int { @last_turns.get(pair) else 0 }
+pub fn Shortlist.last_turn(self, pair: Pair) -> Int { @last_turns.get(pair) else 0 }
 
 fn Shortlist.pin(edit self, pin: Pin, lead: Str, now: Int) {
   claim @entries.has(pin)
@@ -190,54 +190,6 @@ pub spec fn Shortlist.is_loaded(self, before: Shortlist, file: Shortlist) -> Boo
     and (every pair: Pair {
       @last_turn(pair) == max(before.last_turn(pair), file.last_turn(pair))
     })
-}
-
-// If she unpins some pins and presses Undo, every pin has the place and the words that it had. Only
-// its claims matter, and it's a plain function since a proof can't assume that `apply` returns.
-pub fn after_undo(start: Shortlist, pins: List<Pin>) -> Shortlist {
-  claim every pin: Pin {
-    result.entries.get(pin)?.turn == start.entries.get(pin)?.turn
-  }
-
-  claim every pin: Pin, spot: Spot {
-    result.words_on(pin).at(spot) == start.words_on(pin).at(spot)
-  }
-
-  claim every pair: Pair { result.last_turn(pair) == start.last_turn(pair) }
-
-  var shortlist = start
-  shortlist.apply(:unpin(pins))
-  shortlist.apply(:put_back(start.entries_of(pins)))
-  shortlist
-}
-
-// If she unpins some pins and pins one of them again, it's as it was, and no pair has moved. As
-// above, only its claims matter.
-pub fn after_pinning_again(
-  start: Shortlist,
-  pins: List<Pin>,
-  pin: Pin,
-  lead: Text,
-  now: Int,
-) -> Shortlist {
-  require pins.has(pin) and start.entries.has(pin)
-  claim result.entries.get(pin)?.turn == start.entries[pin].turn
-  claim result.entries.get(pin)?.lead == start.entries[pin].lead
-  claim every spot: Spot {
-    result.words_on(pin).at(spot) == start.words_on(pin).at(spot)
-  }
-
-  claim every other: Pin {
-    other == pin
-      or result.entries.get(other) == if pins.has(other) { none } else { start.entries.get(other) }
-  }
-
-  claim every pair: Pair { result.last_turn(pair) == start.last_turn(pair) }
-
-  var shortlist = start, offered: Undo? = Undo.unpinning(start.entries_of(pins))
-  shortlist.apply(:unpin(pins))
-  shortlist.apply(pinning(pin, lead, now, edit offered))
-  shortlist
 }
 
 // The pairs that have pins. The one that she last pinned for is first. Here and below, a tie isn't
