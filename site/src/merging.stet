@@ -1,6 +1,10 @@
 // Merges the parts of two notebooks, `mine` and `theirs`, that both began as `base`.
 import time { Date }
-import ./notebook { Rest }
+import ./maps { gathered }
+import ./notebook { Own, Rest, has_word }
+import ./pins { Pin }
+import ./shortlist { Entries, Entry }
+import ./words { Spot, Words }
 
 // Whichever side has added something or taken it back has its way.
 pub spec fn is_kept(base: Bool, mine: Bool, theirs: Bool) -> Bool {
@@ -18,24 +22,8 @@ pub spec fn are_rests_merged(base: Rests, mine: Rests, theirs: Rests, merged: Re
 pub fn merged_rests(base: Rests, mine: Rests, theirs: Rests) -> Rests {
   claim are_rests_merged(base, mine, theirs, result)
 
-  var rests = Rests()
   scenes = theirs.keys() + mine.keys()
-  for at, scene in scenes {
-    invariant every other: Text {
-      rests.get(other)
-        == if scenes[..at].has(other) {
-          merged_rest(base.get(other), mine.get(other), theirs.get(other))
-        } else {
-          none
-        }
-    }
-
-    if merged_rest(base.get(scene), mine.get(scene), theirs.get(scene)) is some(rest) {
-      rests[scene] = rest
-    }
-  }
-
-  rests
+  gathered(scenes.map(it => (it, merged_rest(base.get(it), mine.get(it), theirs.get(it)))))
 }
 
 fn merged_rest(base: Rest?, mine: Rest?, theirs: Rest?) -> Rest? {
@@ -58,13 +46,7 @@ fn merged_rest(base: Rest?, mine: Rest?, theirs: Rest?) -> Rest? {
 
 spec fn hides(rest: Rest?, day: Date) -> Bool { rest is some(it) and it.days_left(day) > 0 }
 
-pub type Own = Map<Text, List<Text>>
-
-pub spec fn has_word(own: Own, subject: Text, word: Text) -> Bool {
-  own.get(subject) is some(words) and words.has(word)
-}
-
-pub spec fn are_words_merged(base: Own, mine: Own, theirs: Own, merged: Own) -> Bool {
+pub spec fn are_own_links_merged(base: Own, mine: Own, theirs: Own, merged: Own) -> Bool {
   every subject: Text, word: Text {
     has_word(merged, subject, word) == keeps_word(base, mine, theirs, subject, word)
   }
@@ -79,28 +61,21 @@ spec fn keeps_word(base: Own, mine: Own, theirs: Own, subject: Text, word: Text)
 }
 
 pub fn merged_own(base: Own, mine: Own, theirs: Own) -> Own {
-  claim are_words_merged(base, mine, theirs, result)
+  claim are_own_links_merged(base, mine, theirs, result)
 
-  var own = Own()
   subjects = theirs.keys() + mine.keys()
-  for at, subject in subjects {
-    invariant every other: Text, word: Text {
-      has_word(own, other, word)
-        == (subjects[..at].has(other) and keeps_word(base, mine, theirs, other, word))
-    }
-
-    words = merged_words(
+  gathered(subjects.map(subject => {
+    words = merged_linked_words(
       base.get(subject) else [],
       mine.get(subject) else [],
       theirs.get(subject) else [],
     )
-    if not words.is_empty() { own[subject] = words }
-  }
-
-  own
+    (subject, if words.is_empty() { none } else { some(words) })
+  }))
 }
 
-fn merged_words(base: [Text], mine: [Text], theirs: [Text]) -> List<Text> {
+// The words that she has linked one subject to.
+fn merged_linked_words(base: [Text], mine: [Text], theirs: [Text]) -> List<Text> {
   claim every word: Text {
     result.has(word) == is_kept(base.has(word), mine.has(word), theirs.has(word))
   }
@@ -111,27 +86,68 @@ fn merged_words(base: [Text], mine: [Text], theirs: [Text]) -> List<Text> {
 
 // If both tabs have changed something, the other's change stands. It was saved after this tab's was
 // made, since a tab catches up before each change.
-pub fn later<T: Equal + Copy>(base: T, mine: T, theirs: T) -> T {
+fn later<T: Equal + Copy>(base: T, mine: T, theirs: T) -> T {
   if theirs == base { mine } else { theirs }
 }
 
-// A map of those of the keys that have a value.
-pub fn gathered<K: Key + Copy, V: Equal + Copy>(
-  keys: [K],
-  value_of: pure fn(K) -> V?,
-) -> Map<K, V> {
-  claim every key: K {
-    result.get(key) == if keys.has(key) { value_of(key) } else { none }
+// If both tabs have the pin, it has one of their places and what each has written on it. If not,
+// the later change to it stands.
+pub spec fn is_entry_merged(
+  base: Entries,
+  mine: Entries,
+  theirs: Entries,
+  merged: Entries,
+  pin: Pin,
+) -> Bool {
+  if mine.get(pin) is some(one) and theirs.get(pin) is some(other) {
+    merged.get(pin) is some(both)
+      and (both.turn == one.turn or both.turn == other.turn)
+      and (every spot: Spot {
+        both.words.at(spot) == later(
+          (base.get(pin)?.words else Words {}).at(spot),
+          one.words.at(spot),
+          other.words.at(spot),
+        )
+      })
+  } else {
+    merged.get(pin) == later(base.get(pin), mine.get(pin), theirs.get(pin))
+  }
+}
+
+pub fn merged_entries(base: Entries, mine: Entries, theirs: Entries) -> Entries {
+  claim every pin: Pin { is_entry_merged(base, mine, theirs, result, pin) }
+
+  pins = mine.keys() + theirs.keys()
+  gathered(pins.map(pin => (pin, merged_entry(base, mine, theirs, pin))))
+}
+
+fn merged_entry(base: Entries, mine: Entries, theirs: Entries, pin: Pin) -> Entry? {
+  if mine.get(pin) is some(one) and theirs.get(pin) is some(other) {
+    placed = if base.get(pin)?.turn == other.turn { one } else { other }
+    words = merged_pin_words(base.get(pin)?.words else Words {}, one.words, other.words)
+    Entry { ..placed, words }
+  } else {
+    later(copy base.get(pin), copy mine.get(pin), copy theirs.get(pin))
+  }
+}
+
+// Each label and the caption is merged by itself.
+fn merged_pin_words(base: Words, mine: Words, theirs: Words) -> Words {
+  claim every spot: Spot {
+    result.at(spot) == later(base.at(spot), mine.at(spot), theirs.at(spot))
   }
 
-  var all = Map<K, V>()
-  for at, key in keys {
-    invariant every other: K {
-      all.get(other) == if keys[..at].has(other) { value_of(other) } else { none }
-    }
-
-    if value_of(key) is some(value) { all[key] = value }
+  // So what she has written in just one of the tabs is never lost.
+  claim every spot: Spot {
+    (theirs.at(spot) != base.at(spot) or result.at(spot) == mine.at(spot))
+      and (mine.at(spot) != base.at(spot) or result.at(spot) == theirs.at(spot))
   }
 
-  all
+  spots = mine.texts.keys() + theirs.texts.keys()
+  texts = gathered(spots.map(spot => {
+    text = later(base.at(spot), mine.at(spot), theirs.at(spot))
+    (spot, if text.is_empty() { none } else { some(text) })
+  }))
+
+  Words { texts }
 }

@@ -3,7 +3,7 @@
 // strike.
 import json { Json }
 import time { Date }
-import ./merging { are_rests_merged, are_words_merged, has_word, is_kept, merged_own, merged_rests }
+import ./merging { are_rests_merged, are_own_links_merged, is_kept, merged_own, merged_rests }
 import ./pins { Pin }
 import ./shortlist { PinChange, Shortlist }
 import ./web { Link, Web }
@@ -241,6 +241,13 @@ pub fn Notebook.bring_back(edit self, scene: Str) {
   @rests.swap_remove(scene)
 }
 
+// Her own links, as a notebook has them.
+pub type Own = Map<Text, List<Text>>
+
+pub spec fn has_word(own: Own, subject: Text, word: Text) -> Bool {
+  own.get(subject) is some(words) and words.has(word)
+}
+
 pub fn Notebook.words_for(self, subject: Str) -> List<Text> { @own.get(subject) else [] }
 
 // Adds to her own links from a subject. Adding a link that she has struck out doesn't restore it.
@@ -284,7 +291,7 @@ pub fn Notebook.merged(self, base: Notebook, theirs: Notebook) -> Notebook {
   }
 
   claim are_rests_merged(base.rests, @rests, theirs.rests, result.rests)
-  claim are_words_merged(base.own, @own, theirs.own, result.own)
+  claim are_own_links_merged(base.own, @own, theirs.own, result.own)
   claim result.shortlist == @shortlist.merged(base.shortlist, theirs.shortlist)
 
   kept = theirs.struck.filter(link => @has_struck(link) or not base.has_struck(link))

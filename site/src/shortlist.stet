@@ -1,6 +1,7 @@
 // Her pins, which are part of the notebook. Only the functions here can change them.
 import json { Json }
-import ./merging { gathered, later }
+import ./maps { gathered }
+import ./merging { is_entry_merged, merged_entries }
 import ./pins { Pair, Pin }
 import ./words { Spot, Words, is_blank }
 
@@ -225,7 +226,7 @@ pub fn Shortlist.subjects_of(self, pair: Pair) -> (Text, Text) {
 // This shortlist and `theirs` both began as `base`, and the result has the changes made to each.
 pub fn Shortlist.merged(self, base: Shortlist, theirs: Shortlist) -> Shortlist {
   claim every pin: Pin {
-    is_merged(base.entries, @entries, theirs.entries, result.entries, pin)
+    is_entry_merged(base.entries, @entries, theirs.entries, result.entries, pin)
   }
 
   // So no pin is lost unless one of the tabs has unpinned it.
@@ -245,57 +246,6 @@ pub fn Shortlist.merged(self, base: Shortlist, theirs: Shortlist) -> Shortlist {
 }
 
 fn Shortlist.later_turns(self, other: Shortlist) -> Map<Pair, Int> {
-  gathered(@last_turns.keys() + other.last_turns.keys(), pair => {
-    some(max(@last_turn(pair), other.last_turn(pair)))
-  })
-}
-
-// If both tabs have the pin, it has one of their places and what each has written on it. If not,
-// the later change to it stands.
-spec fn is_merged(
-  base: Entries,
-  mine: Entries,
-  theirs: Entries,
-  merged: Entries,
-  pin: Pin,
-) -> Bool {
-  if mine.get(pin) is some(one) and theirs.get(pin) is some(other) {
-    merged.get(pin) is some(both)
-      and (both.turn == one.turn or both.turn == other.turn)
-      and (every spot: Spot {
-        both.words.at(spot) == later(
-          (base.get(pin)?.words else Words {}).at(spot),
-          one.words.at(spot),
-          other.words.at(spot),
-        )
-      })
-  } else {
-    merged.get(pin) == later(base.get(pin), mine.get(pin), theirs.get(pin))
-  }
-}
-
-fn merged_entries(base: Entries, mine: Entries, theirs: Entries) -> Entries {
-  claim every pin: Pin { is_merged(base, mine, theirs, result, pin) }
-
-  var entries = Entries()
-  pins = mine.keys() + theirs.keys()
-  for at, pin in pins {
-    invariant every other: Pin {
-      if pins[..at].has(other) {
-        is_merged(base, mine, theirs, entries, other)
-      } else {
-        not entries.has(other)
-      }
-    }
-
-    if mine.get(pin) is some(one) and theirs.get(pin) is some(other) {
-      placed = if base.get(pin)?.turn == other.turn { one } else { other }
-      words = one.words.merged(base.get(pin)?.words else Words {}, other.words)
-      entries[pin] = Entry { ..placed, words }
-    } else if later(copy base.get(pin), copy mine.get(pin), copy theirs.get(pin)) is some(entry) {
-      entries[pin] = entry
-    }
-  }
-
-  entries
+  pairs = @last_turns.keys() + other.last_turns.keys()
+  gathered(pairs.map(pair => (pair, some(max(@last_turn(pair), other.last_turn(pair))))))
 }

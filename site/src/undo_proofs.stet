@@ -1,8 +1,7 @@
 // Claims about whole runs of changes that end in taking something back. The page never calls these
 // functions. Those that make changes are plain ones, since a spec function or a proof can't assume
 // that `apply` returns.
-import ./merging { has_word }
-import ./notebook { Notebook }
+import ./notebook { Notebook, has_word }
 import ./pins { Pair, Pin }
 import ./removal { Removal }
 import ./shortlist { Shortlist }

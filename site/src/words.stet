@@ -1,6 +1,6 @@
 // What she has written on one pin.
 import unicode
-import ./merging { gathered, later }
+import ./maps { gathered }
 
 pub const label_length = 30
 pub const caption_length = 140
@@ -49,35 +49,16 @@ pub fn Words.filled_from(self, older: Words) -> Words {
     result.at(spot) == if takes_older { older.at(spot) } else { @at(spot) }
   }
 
-  Words {
-    texts: gathered(older.texts.keys() + @texts.keys(), spot => {
-      text = if is_blank(@at(spot)) and not older.at(spot).is_empty() {
-        older.at(spot)
-      } else {
-        @at(spot)
-      }
+  spots = older.texts.keys() + @texts.keys()
+  texts = gathered(spots.map(spot => {
+    text = if is_blank(@at(spot)) and not older.at(spot).is_empty() {
+      older.at(spot)
+    } else {
+      @at(spot)
+    }
 
-      if text.is_empty() { none } else { some(text) }
-    }),
-  }
-}
+    (spot, if text.is_empty() { none } else { some(text) })
+  }))
 
-// These words and `theirs` both began as `base`. Each label and the caption is merged by itself.
-pub fn Words.merged(self, base: Words, theirs: Words) -> Words {
-  claim every spot: Spot {
-    result.at(spot) == later(base.at(spot), @at(spot), theirs.at(spot))
-  }
-
-  // So what she has written in just one of the tabs is never lost.
-  claim every spot: Spot {
-    (theirs.at(spot) != base.at(spot) or result.at(spot) == @at(spot))
-      and (@at(spot) != base.at(spot) or result.at(spot) == theirs.at(spot))
-  }
-
-  Words {
-    texts: gathered(@texts.keys() + theirs.texts.keys(), spot => {
-      text = later(base.at(spot), @at(spot), theirs.at(spot))
-      if text.is_empty() { none } else { some(text) }
-    }),
-  }
+  Words { texts }
 }
