@@ -25,9 +25,6 @@ p { margin: 0 }
 /* The page's last buttons can be scrolled clear of a notice, even one with a warning. */
 @media screen { .page { padding-bottom: 10rem } }
 
-/* An open dialog is printed in place of the page, which would still take up blank sheets. */
-@media print { .page:has(> dialog[open]) > :is(header, main) { display: none } }
-
 /* A pitch sheet is drawn inside its pair's section, so there it's all the rest that goes. */
 @media print {
   .page:has(.pitch) { max-width: none; padding: 0 }

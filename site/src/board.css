@@ -18,47 +18,61 @@ label { display: flex; align-items: center; gap: 0.5rem; padding: 0.25rem 0.3rem
 b { color: var(--tone) }
 small { flex: none; color: var(--pencil) }
 
-/* The board ends above the notices. Its buttons stay at its foot, and move up if those need more room. */
-@media screen {
-  .board { bottom: calc(var(--notices) + 0.5rem); max-height: calc(100% - var(--notices) - 2rem); padding-bottom: 0; scroll-padding-bottom: 7rem }
-  footer { position: sticky; bottom: 0; margin-top: 0.5rem; padding-block: 0.75rem; background: var(--sheet) }
-}
-
-/* The picture has the board's greatest height, less its border and what's above and below. */
-@media screen {
-  .board {
-    --above: calc(var(--header) + 2.5rem);
-    --below: var(--footer);
-    --room: calc(100dvh - var(--notices) - 2rem - 2px - var(--above) - var(--below));
-
-    /* That's the picture's shape, inside a frame of 2px. */
-    --widest: calc((var(--room) - 4px) * 320 / 242 + 4px);
-  }
-
-  /* One that fits keeps its size. One that doesn't gives up twice its excess, until it has 2rem to spare. */
-  .easel > :global(.sketch) { justify-self: center; width: min(100%, max(2 * var(--widest) - 100%, var(--widest) - 2rem)) }
-}
-
-/* In a low window the title can scroll away. */
-@media screen and (height < 600px) { .board { --above: 0px } }
-
-/* If the chains are beside it, the picture then stops at the top, so she can't scroll past it. A
-   margin below would push it on at the very end. */
-@media screen and (height < 600px) and (width > 52rem) {
-  .easel > :global(.sketch) { position: sticky; top: -1.5rem }
-  .easel, footer { margin-block: 0 }
-}
-
-/* Here the buttons would leave the picture next to no room, so they scroll too. */
-@media screen and (height <= 256px), screen and (height <= 360px) and (width <= 360px) {
-  .board { --below: 0px }
-  footer { position: static }
-}
-
-@media screen and (max-width: 52rem), print and (orientation: portrait) {
+@media screen and (width <= 52rem), print and (orientation: portrait) {
   .easel { grid-template-columns: 1fr }
 }
 
+/* On the screen the board ends above the notices, and its picture is sized to be seen whole.
+   board.stet supplies --notices, --header and --footer, which are heights, and the picture's shape. */
+@media screen {
+  .board {
+    /* There's always room for a notice of three lines, so that one moves nothing as it comes or goes. */
+    --notices-room: max(84px, var(--notices));
+    --outside: calc(var(--notices-room) + 2rem);
+
+    /* These two are what the look gives a dialog. */
+    --board-border: 1px;
+    --board-padding: 1.5rem;
+
+    bottom: calc(var(--notices-room) + 0.5rem);
+    max-height: calc(100% - var(--outside));
+    padding-bottom: 0;
+    scroll-padding-bottom: 7rem;
+  }
+
+  footer { margin-top: 0.5rem; padding-block: 0.75rem; background: var(--sheet) }
+
+  .easel > :global(.sketch) {
+    /* --above and --below are what stays in sight with the picture, as the window's size allows. */
+    --room: calc(100dvh - var(--outside) - 2 * var(--board-border) - var(--above, 0px) - var(--below, 0px));
+    --widest: calc((var(--room) - 2 * var(--frame)) * var(--picture-width) / var(--picture-height) + 2 * var(--frame));
+
+    /* One that fits keeps its size. One that doesn't gives up twice its excess, until it has 2rem to spare. */
+    width: min(100%, max(2 * var(--widest) - 100%, var(--widest) - 2rem));
+    justify-self: center;
+  }
+
+  /* The buttons stay at the foot, unless they'd leave the picture next to no room. */
+  @media (height > 360px), (height > 256px) and (width > 360px) {
+    .easel { --below: var(--footer) }
+    footer { position: sticky; bottom: 0 }
+  }
+
+  /* A window that's high enough shows the title too, and the gap under it. */
+  @media (height >= 600px) {
+    .easel { --above: calc(var(--board-padding) + var(--header) + 1rem) }
+  }
+
+  /* In a lower one, a picture that's beside its chains stops at the top, so she can't scroll past it.
+     A margin below would push it on at the very end. */
+  @media (height < 600px) and (width > 52rem) {
+    .easel > :global(.sketch) { position: sticky; top: calc(-1 * var(--board-padding)) }
+    .easel, footer { margin-block: 0 }
+  }
+}
+
+/* On paper the board takes the place of the page, which would still take up blank sheets. */
 @media print {
+  :global(.page:has(> .board[open]) > :is(header, main)) { display: none }
   header button, footer, fieldset { display: none }
 }

@@ -9,12 +9,8 @@ import ./casting { Casting }
 import ./chain_view { BothChains }
 import ./pin_button { PinButton, PinMark }
 import ./search { Brief, Metaphor }
-import ./sketch { LabeledSketch }
+import ./sketch { LabeledSketch, picture_height, picture_width }
 import ./wording { casting_name, casting_length, notes }
-
-// The height in pixels of a notice of three lines. There's always room for one, so that it moves
-// nothing when it comes or goes.
-const usual_notice = 84.0
 
 fn parts_of(casting: Casting) -> (Text, Text) {
   (casting.first.part.name, casting.second.part.name)
@@ -36,31 +32,21 @@ pub view Board(brief: Brief, metaphor: Metaphor, on.close) {
   live casting = metaphor.castings.first_where(it => @chosen == parts_of(it)) else metaphor.best()
   live scene = metaphor.scene
 
-  // Notices lie over the foot of the window, so the board ends above them.
-  var notices_height = usual_notice
-  task measure_notices {
-    await page.watch_rect(
-      ".toasts:has(.toast)",
-      box => @notices_height = max(usual_notice, box?.height else 0.0),
-    )
-  }
-
-  // The picture has the room that's left between these two, which wrap in a narrow window.
+  // board.css sizes the picture by these heights, which change as words wrap.
+  var notices_height = 0.0
   var header_height = 0.0
-  task measure_header {
-    await page.watch_rect(".board > header", box => @header_height = box?.height else 0.0)
-  }
-
   var footer_height = 0.0
-  task measure_footer {
-    await page.watch_rect(".board > footer", box => @footer_height = box?.height else 0.0)
-  }
 
+  <Measure selector=".toasts:has(.toast)" height={edit @notices_height}/>
+  <Measure selector=".board > header" height={edit @header_height}/>
+  <Measure selector=".board > footer" height={edit @footer_height}/>
   <Dialog
     class="board"
     style.--notices="{@notices_height}px"
     style.--header="{@header_height}px"
     style.--footer="{@footer_height}px"
+    style.--picture-width={picture_width}
+    style.--picture-height={picture_height}
     aria-label={@scene.title}
     on.close={on.close()}
   >
@@ -113,4 +99,11 @@ pub view Board(brief: Brief, metaphor: Metaphor, on.close) {
       </button>
     </footer>
   </Dialog>
+}
+
+// Draws nothing, and keeps `height` at an element's height in pixels, or at 0 while there's none.
+view Measure(selector: Str, edit height: F64) {
+  task follow {
+    await page.watch_rect(selector, box => @height = box?.height else 0.0)
+  }
 }

@@ -1,4 +1,4 @@
-// The drawings in drawings/, which are read when the page is built. Each is on a 320 by 200 sheet.
+// The drawings in drawings/, which are read when the page is built.
 //
 // A line that isn't indented names a drawing: a prop, a scene's backdrop or a "scene/part". Each
 // line under it is a shape, and may end with "@" and an SVG transform.
@@ -7,6 +7,10 @@
 //     oval 5 5 3 2       A washed ellipse, by its center and its radii.
 //     put cloud          The shapes of a prop that's named above.
 import ./scenes { Part, Scene }
+
+// The size of the sheet that each is drawn on.
+pub const sheet_width = 320
+pub const sheet_height = 200
 
 // A wash is an outline that's filled with the color of its part, and ink is solid black.
 pub type Paint = wash | line | dots | ink

@@ -1,5 +1,5 @@
 /* A sketch is ink on paper in the dark too. */
-.sketch { display: block; width: 100%; height: auto; background: #fffdf7; border: 2px solid #24201b }
+.sketch { --frame: 2px; display: block; width: 100%; height: auto; background: #fffdf7; border: var(--frame) solid #24201b }
 
 .drawing { fill: #fffdf7; stroke: #24201b; stroke-width: 1.8; stroke-linecap: round; stroke-linejoin: round }
 .drawing g { transition: fill 0.3s }

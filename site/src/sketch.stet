@@ -1,6 +1,6 @@
 // Draws a scene, with each subject's part washed in its color and labeled.
 import ./casting { Casting }
-import ./drawings { Shape, backdrop, shapes_of }
+import ./drawings { Shape, backdrop, shapes_of, sheet_height, sheet_width }
 import ./lettering { lines_of, text_width }
 import ./rough { PartLabel, Rough }
 import ./scenes { Part, Scene }
@@ -8,14 +8,21 @@ import ./search { Brief }
 import ./wording { casting_name, labels_name }
 
 // The labels sit in a band above the drawing, one in each half, so they can never overlap.
+const band_height = 42
 const left_label_x = 82
-const right_label_x = 238
+const right_label_x = sheet_width - left_label_x
 const label_y = -20
 const widest_label = 140.0
 
 // A pin's other labels have a band below. That's room for two, and no scene has more parts to
 // spare.
-const lower_label_y = 221
+const lower_label_y = sheet_height + band_height / 2
+
+// A drawing with its band above.
+pub const picture_width = sheet_width
+pub const picture_height = band_height + sheet_height
+
+fn view_box(height: Int) -> Text { "0 {-band_height} {picture_width} {height}" }
 
 pub view LabeledSketch(scene: Scene, brief: Brief, casting: Casting) {
   (first, second) = (casting.first.part, casting.second.part)
@@ -27,7 +34,7 @@ pub view LabeledSketch(scene: Scene, brief: Brief, casting: Casting) {
 
   <svg
     class="sketch"
-    viewBox="0 -42 320 242"
+    viewBox={view_box(picture_height)}
     role="img"
     aria-label="Sketch with {casting_name(brief, casting)}"
   >
@@ -45,12 +52,19 @@ pub view WordedSketch(rough: Rough) {
   <figure>
     <svg
       class="sketch worded"
-      viewBox="0 -42 320 {if labels.size > 2 { 284 } else { 242 }}"
+      viewBox={view_box(
+        if labels.size > 2 { picture_height + band_height } else { picture_height }
+      )}
       role="img"
       aria-label="Sketch with {labels_name(labels)}"
     >
       // Some drawings run off their sheet, and this keeps them out of the band below.
-      <svg y="-42" width="320" height="242" viewBox="0 -42 320 242">
+      <svg
+        y={-band_height}
+        width={picture_width}
+        height={picture_height}
+        viewBox={view_box(picture_height)}
+      >
         <Drawing scene={scene} first={rough.first.part} second={rough.second.part}/>
       </svg>
       for at, label in labels {
@@ -76,11 +90,11 @@ pub view WordedSketch(rough: Rough) {
 // A label that has its band to itself takes the half that its part is in.
 fn is_leftmost(scene: Scene, band: [PartLabel], part: Part) -> Bool {
   parts = scene.parts.filter(it => band.any(label => label.part == it.name))
-  if parts.size == 1 { part.x < 160 } else { parts.min_by(it => it.x) == part }
+  if parts.size == 1 { part.x < sheet_width / 2 } else { parts.min_by(it => it.x) == part }
 }
 
 pub view PlainSketch(scene: Scene, first: Str = "", second: Str = "") {
-  <svg class="sketch" viewBox="0 0 320 200" aria-hidden="true">
+  <svg class="sketch" viewBox="0 0 {sheet_width} {sheet_height}" aria-hidden="true">
     <Drawing scene={scene} first={first} second={second}/>
   </svg>
 }
