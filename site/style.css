@@ -20,27 +20,16 @@ html, body { background: var(--desk); color: var(--ink) }
 h1, h2, h3 { font-family: var(--font-heading); letter-spacing: 0; margin: 0 }
 p { margin: 0 }
 
-.page { max-width: 78rem; margin-inline: auto; padding: 1rem clamp(0.9rem, 3vw, 2rem) 4rem }
+/* A view that's printed in a way of its own has those rules in its own sheet, such as src/map.css. */
+.page {
+  max-width: 78rem;
+  margin-inline: auto;
+  padding-top: 1rem;
+  padding-inline: clamp(0.9rem, 3vw, 2rem);
 
-/* The page's last buttons can be scrolled clear of a notice, even one with a warning. */
-@media screen { .page { padding-bottom: 10rem } }
-
-/* A pitch sheet is drawn inside its pair's section, so there it's all the rest that goes. */
-@media print {
-  .page:has(.pitch) { max-width: none; padding: 0 }
-  .page:has(.pitch) :not(.pitch, .pitch *, :has(.pitch)) { display: none }
-}
-
-/* A map has one sheet, with no controls, and fills what the page's headings leave of it. */
-@media print {
-  .page:has(.map):not(:has(> dialog[open])) {
-    height: 99vh;
-    padding: 0;
-
-    &, main, [role="tabpanel"] { display: flex; flex: 1; flex-direction: column }
-    .brief, .toolbar { display: none }
-    .tally { margin-block: 0.5rem }
-  }
+  /* The page's last buttons can be scrolled clear of a notice, even one with a warning. */
+  @media screen { padding-bottom: 10rem }
+  @media print { padding-bottom: 4rem }
 }
 
 .masthead {

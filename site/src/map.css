@@ -1,8 +1,10 @@
+/* map.stet supplies the sizes that its layout depends on. */
+
 .scroller { overflow-x: auto; border: 1px solid var(--rule); border-radius: 3px; background: var(--sheet) }
-.map { display: flex; padding: 0.8rem 1rem }
+.map { --end-padding: 0.8rem; --subject-height: 2.2rem; display: flex; padding: var(--end-padding) var(--side-padding) }
 
 .side { flex-basis: 0; min-width: 0 }
-h2 { height: 2.2rem; overflow: hidden; color: var(--tone); font-size: 1.5rem; white-space: nowrap; text-overflow: ellipsis }
+h2 { height: var(--subject-height); overflow: hidden; color: var(--tone); font-size: var(--subject-font-size); white-space: nowrap; text-overflow: ellipsis }
 .second h2 { text-align: right }
 
 .tree { position: relative }
@@ -17,7 +19,7 @@ h2 { height: 2.2rem; overflow: hidden; color: var(--tone); font-size: 1.5rem; wh
 /* In a face that's wider than was guessed, a word breaks before it runs into the lines. */
 .name { display: grid; min-width: 0; padding-inline: 0.2rem; background: var(--sheet); direction: ltr; text-align: center }
 
-.scenes { flex: 0 0 13.5rem; margin: 2.2rem 0 0; padding: 0; list-style: none }
+.scenes { flex: 0 0 var(--scenes-width); margin: var(--subject-height) 0 0; padding: 0; list-style: none }
 .scenes li { margin: 0; padding-block: 3px }
 
 .scenes button {
@@ -42,23 +44,26 @@ h2 { height: 2.2rem; overflow: hidden; color: var(--tone); font-size: 1.5rem; wh
   path.dim, li.dim, .node.dim > :global(*) > :global(*) { opacity: 0.22 }
 }
 
-/* A word's background hides the line that runs under it, which would otherwise cross it out. Some
-   of the cross's room goes after the word, so that a line always shows between a part and its scene. */
+/* On paper the map has one sheet, with no controls. It's scaled down, as one picture, to the room
+   that the page's headings leave. */
 @media print {
-  .name { print-color-adjust: exact }
-  .node { padding-inline-end: 0.5rem }
-  .node :global(.strike) { width: 1rem; visibility: hidden }
-}
+  :global(.page:has(.map):not(:has(> dialog[open]))) {
+    height: 99vh;
+    padding: 0;
 
-/* On paper the map is scaled down, as one picture, to the room that's left on the sheet. */
-@media print {
+    &, :global(:is(main, [role="tabpanel"])) { display: flex; flex: 1; flex-direction: column }
+    :global(:is(.brief, .toolbar)) { display: none }
+    :global(.tally) { margin-block: 0.5rem }
+  }
+
   .narrow-only { display: none }
   .scroller { flex: 1; container-type: size; overflow: clip; border: 0; background: none }
 
   .map {
-    /* These add the padding, the scenes' column, and room for a subject to take a second line. */
-    --width: calc(var(--sides) + 15.5rem);
-    --height: calc(var(--rows) + 6rem);
+    --width: calc(var(--sides) + var(--middle));
+
+    /* There's room for a subject to take a second line. */
+    --height: calc(var(--rows) + 2 * (var(--end-padding) + var(--subject-height)));
 
     /* tan(atan2(a, b)) is a / b, since not every browser can divide by a length. */
     --scale: min(1, tan(atan2(100cqw, var(--width))), tan(atan2(100cqh, var(--height))));
@@ -71,5 +76,11 @@ h2 { height: 2.2rem; overflow: hidden; color: var(--tone); font-size: 1.5rem; wh
   }
 
   .side { min-width: var(--side) }
-  h2 { height: auto; min-height: 2.2rem; white-space: normal; overflow-wrap: anywhere }
+  h2 { height: auto; min-height: var(--subject-height); white-space: normal; overflow-wrap: anywhere }
+
+  /* A word's background hides the line that runs under it, which would otherwise cross it out. Some
+     of the cross's room goes after the word, so that a line always shows between a part and its scene. */
+  .name { print-color-adjust: exact }
+  .node { padding-inline-end: 0.5rem }
+  .node :global(.strike) { width: 1rem; visibility: hidden }
 }

@@ -9,10 +9,15 @@ import ./sketch { PlainSketch }
 // Heights are in pixels. So are widths, until they're stretched to fill a wider window.
 const row_height = 54
 
-// The scenes down the middle, and the map's padding.
-const middle_width = 250
+// These are in rems, and map.css takes them from here.
+const scenes_width = 13.5
+const side_padding = 1.0
+const subject_font_size = 1.5
 
-const subject_font_size = 24.0
+// All that isn't one of the two sides.
+const middle_width = scenes_width + 2.0 * side_padding
+
+const pixels_a_rem = 16.0
 
 pub view MapView(brief: Brief, metaphors: [Metaphor], on.open: Text) {
   // The rows that are picked out, because the pointer or the focus is on something that they use.
@@ -30,7 +35,11 @@ pub view MapView(brief: Brief, metaphors: [Metaphor], on.open: Text) {
   <div class="scroller" tabindex="-1">
     <div
       class="map"
-      style.min-width="{full_width(@firsts.measure()) + full_width(@seconds.measure()) + middle_width}px"
+      style.min-width="{least_width(@firsts, @seconds)}px"
+      style.--scenes-width="{scenes_width}rem"
+      style.--side-padding="{side_padding}rem"
+      style.--subject-font-size="{subject_font_size}rem"
+      style.--middle="{middle_width}rem"
       style.--sides="{paper_width(brief.first, @firsts) + paper_width(brief.second, @seconds)}px"
       style.--rows="{metaphors.size * row_height}px"
     >
@@ -143,9 +152,15 @@ fn curve(columns: [Column], branch: Branch) -> Text {
 
 fn full_width(columns: [Column]) -> Int { columns[columns.size - 1].end }
 
+// In a narrower window the map scrolls. This leaves two pixels to spare.
+fn least_width(firsts: Tree, seconds: Tree) -> F64 {
+  sides = full_width(firsts.measure()) + full_width(seconds.measure())
+  F64(sides) + middle_width * pixels_a_rem + 2.0
+}
+
 // On paper a side is wide enough for its subject too, which the screen may cut short.
 fn paper_width(subject: Str, tree: Tree) -> F64 {
-  max(F64(full_width(tree.measure())), text_width(subject) * subject_font_size)
+  max(F64(full_width(tree.measure())), text_width(subject) * subject_font_size * pixels_a_rem)
 }
 
 fn percent_of(columns: [Column], units: Int) -> F64 {

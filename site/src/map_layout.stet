@@ -54,7 +54,8 @@ spec fn is_drawn(branches: Map<Link, Branch>, row: Int, links: [Link]) -> Bool {
   every link in links { branches.get(link) is some(branch) and branch.rows.has(row) }
 }
 
-// These are in pixels, where the map is at its narrowest.
+// These are in pixels, where the map is at its narrowest. `strike_room` and `font_size` are for
+// guessing widths, so they only have to be a little more than map.css gives a `.node`.
 const trunk_room = 18
 const strike_room = 26
 const font_size = 13.2

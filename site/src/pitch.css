@@ -15,11 +15,15 @@ h3 { font-size: 1.15em; line-height: 1.2 }
   .paper { grid-template-columns: minmax(0, 1fr) }
 }
 
-/* Each rough has a quarter of a sheet. Its sketch takes the room that its words leave. */
 @media print {
+  /* The dialog is drawn inside its pair's section, so it's all the rest of the page that goes. */
+  :global(.page:has(.pitch)) { max-width: none; padding: 0 }
+  :global(.page:has(.pitch) :not(.pitch, .pitch *, :has(.pitch))) { display: none }
+
   .pitch { display: block; width: auto; margin: 0; padding: 0; background: none }
   .controls { display: none }
 
+  /* Each rough has a quarter of a sheet. Its sketch takes the room that its words leave. */
   .paper {
     grid-template-rows: auto repeat(2, minmax(0, 1fr));
     gap: 3mm 6mm;
