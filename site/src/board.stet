@@ -3,27 +3,17 @@ import browser
 import icons { Icon }
 import page
 import widgets/dialog { Dialog }
-import widgets/toasts
-import ./card { SetAside }
 import ./casting { Casting }
 import ./chain_view { BothChains }
+import ./copying
 import ./pin_button { PinButton, PinMark }
+import ./rest_buttons { SetAside }
 import ./search { Brief, Metaphor }
 import ./sketch { LabeledSketch, picture_height, picture_width }
 import ./wording { casting_name, casting_length, notes }
 
 fn parts_of(casting: Casting) -> (Text, Text) {
   (casting.first.part.name, casting.second.part.name)
-}
-
-action copy_notes(text: Text) {
-  skip if running
-
-  if await Clipboard.write(text) {
-    toasts.show("The notes are copied.", kind: :success)
-  } else {
-    toasts.show("This browser wouldn't copy the notes.", kind: :error)
-  }
 }
 
 pub view Board(brief: Brief, metaphor: Metaphor, on.close) {
@@ -62,7 +52,7 @@ pub view Board(brief: Brief, metaphor: Metaphor, on.close) {
     <div class="easel">
       <LabeledSketch scene={@scene} brief={brief} casting={@casting}/>
       <div class="workings" tabindex="-1">
-        <BothChains brief={brief} casting={@casting}/>
+        <BothChains first={brief.first} second={brief.second} casting={@casting} brief={brief}/>
         <fieldset>
           <legend class="facts">
             {metaphor.castings.size.with_noun("way", "ways")} " to cast it"
@@ -91,7 +81,7 @@ pub view Board(brief: Brief, metaphor: Metaphor, on.close) {
     <footer>
       <SetAside scene={@scene} reason={:drawn}/>
       <PinButton class="end" brief={brief} scene={@scene} casting={@casting}/>
-      <button on.click={copy_notes(notes(brief, @scene, @casting))}>
+      <button on.click={copying.copy_text(notes(brief, @scene, @casting), "notes", "are")}>
         <Icon name={icons.clipboard}/>"Copy notes"
       </button>
       <button class="primary" on.click={Window.print()}>

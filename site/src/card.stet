@@ -1,9 +1,6 @@
-import icons { Icon }
 import ./chain_view { BothChains }
-import ./desk
-import ./notebook { Reason }
 import ./pin_button { PinButton }
-import ./scenes { Scene }
+import ./rest_buttons { SetAside }
 import ./search { Brief, Metaphor }
 import ./sketch { LabeledSketch }
 import ./wording { casting_length }
@@ -24,7 +21,7 @@ pub view Card(rank: Int, brief: Brief, metaphor: Metaphor, on.open) {
       </div>
       <p class="gist">{@scene.gist}</p>
     </header>
-    <BothChains brief={brief} casting={metaphor.best()}/>
+    <BothChains first={brief.first} second={brief.second} casting={metaphor.best()} brief={brief}/>
     <footer>
       <SetAside scene={@scene} reason={:drawn}/>
       <SetAside scene={@scene} reason={:passed}/>
@@ -33,17 +30,4 @@ pub view Card(rank: Int, brief: Brief, metaphor: Metaphor, on.open) {
       </button>
     </footer>
   </article>
-}
-
-pub view SetAside(scene: Scene, reason: Reason) {
-  label = if reason == :drawn { "Drawn lately" } else { "Not today" }
-
-  <button
-    class="ghost small"
-    aria-label="{label}: {scene.title}"
-    on.click={desk.set_aside(scene, reason)}
-  >
-    <Icon name={if reason == :drawn { icons.pen_line } else { icons.eye_off }}/>
-    {label}
-  </button>
 }

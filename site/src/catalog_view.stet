@@ -1,9 +1,9 @@
 // Every scene, for browsing, and for marking those that she has drawn before any search finds them.
 import text_search
-import ./card { SetAside }
 import ./catalog { catalog }
 import ./desk
 import ./notebook { Reason }
+import ./rest_buttons { BringBack, SetAside }
 import ./scenes { Kind, Part, Scene }
 import ./sketch { PlainSketch }
 import ./web { Link }
@@ -68,13 +68,7 @@ view Entry(scene: Scene) {
     <footer>
       if @rest is some(rest) {
         <small>{rest_status(rest, desk.today)}</small>
-        <button
-          class="small"
-          aria-label="Bring back {scene.title}"
-          on.click={desk.bring_back(scene.id)}
-        >
-          "Bring back"
-        </button>
+        <BringBack scene_id={scene.id}/>
       }
       if @rest?.reason != Reason.drawn { <SetAside scene={scene} reason={:drawn}/> }
     </footer>

@@ -6,18 +6,11 @@ import ./search { Brief }
 import ./web { Link, Stop }
 import ./wording { full_link_name, link_name }
 
-// Both subjects' chains, side by side.
-pub view BothChains(brief: Brief, casting: Casting) {
+// Both subjects' chains, side by side. `brief` is the search that found them, and a pin has none.
+pub view BothChains(first: Str, second: Str, casting: Casting, brief: Brief?) {
   <div class="chains">
-    <Chain class="first" brief={brief} subject={brief.first} role={casting.first}/>
-    <Chain class="second" brief={brief} subject={brief.second} role={casting.second}/>
-  </div>
-}
-
-pub view PinChains(first: Str, second: Str, casting: Casting) {
-  <div class="chains">
-    <Chain class="first" brief={none} subject={first} role={casting.first}/>
-    <Chain class="second" brief={none} subject={second} role={casting.second}/>
+    <Chain class="first" brief={brief} subject={first} role={casting.first}/>
+    <Chain class="second" brief={brief} subject={second} role={casting.second}/>
   </div>
 }
 

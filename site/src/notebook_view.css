@@ -8,6 +8,6 @@ p { margin-top: 0.2rem; color: var(--pencil) }
 ul { margin: 0.8rem 0 0; padding: 0; list-style: none }
 li { display: flex; align-items: center; justify-content: space-between; gap: 0.8rem; margin: 0; padding-block: 0.5rem; border-top: 1px solid var(--rule) }
 li div { display: grid; overflow-wrap: anywhere }
-li button { flex: none }
+li :global(button) { flex: none }
 small { color: var(--pencil) }
 del { color: inherit; background: none; text-decoration: line-through 1px var(--primary-text) }

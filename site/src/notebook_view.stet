@@ -2,6 +2,7 @@
 import ./catalog { scene_title }
 import ./desk
 import ./file_buttons { FileButtons }
+import ./rest_buttons { BringBack }
 import ./web { Link }
 import ./wording { full_link_name, link_name, rest_status }
 
@@ -53,13 +54,7 @@ view RestingScenes() {
       for (scene, rest) in desk.resting key scene {
         <li>
           <div><span>{scene_title(scene)}</span><small>{rest_status(rest, desk.today)}</small></div>
-          <button
-            class="small"
-            aria-label="Bring back {scene_title(scene)}"
-            on.click={desk.bring_back(scene)}
-          >
-            "Bring back"
-          </button>
+          <BringBack scene_id={scene}/>
         </li>
       }
     </ul>

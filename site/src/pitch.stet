@@ -2,23 +2,13 @@
 import browser
 import icons { Icon }
 import widgets/dialog { Dialog }
-import widgets/toasts
 import ./catalog { scene_title }
+import ./copying
 import ./rough { Pitched }
 import ./sketch { WordedSketch }
 import ./wording { chain_text, nothing_to_pitch, pitch_text }
 
 const roughs_a_sheet = 4
-
-action copy_pitch(text: Text) {
-  skip if running
-
-  if await Clipboard.write(text) {
-    toasts.show("The pitch sheet is copied.", kind: :success)
-  } else {
-    toasts.show("This browser wouldn't copy the pitch sheet.", kind: :error)
-  }
-}
 
 // `name` names the pair of subjects.
 pub view PitchSheet(name: Str, roughs: [Pitched], on.close) {
@@ -28,7 +18,7 @@ pub view PitchSheet(name: Str, roughs: [Pitched], on.close) {
     <div class="controls">
       <h2>"Pitch sheet"</h2>
       if not roughs.is_empty() {
-        <button on.click={copy_pitch(pitch_text(name, roughs))}>
+        <button on.click={copying.copy_text(pitch_text(name, roughs), "pitch sheet", "is")}>
           <Icon name={icons.clipboard}/>"Copy as text"
         </button>
         <button class="primary" on.click={Window.print()}>

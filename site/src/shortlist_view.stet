@@ -1,11 +1,11 @@
 // All her pins, by pair of subjects.
 import icons { Icon }
-import ./card { SetAside }
 import ./catalog { scene_title }
-import ./chain_view { PinChains }
+import ./chain_view { BothChains }
 import ./desk
 import ./pins { Pair }
 import ./pitch { PitchSheet }
+import ./rest_buttons { SetAside }
 import ./rough { Rough }
 import ./sketch { WordedSketch }
 import ./word_fields { WordFields }
@@ -76,10 +76,11 @@ view PinCard(rough: Rough, number: Int?) {
     </header>
     <WordFields rough={rough}/>
     match rough.standing {
-      :ready(casting) => <PinChains
+      :ready(casting) => <BothChains
         first={rough.first.subject}
         second={rough.second.subject}
         casting={casting}
+        brief={none}
       />
       :on_hold(hold) => <div class="hold">
         for reason in hold_reasons(hold, desk.today) { <p>{reason}</p> }
