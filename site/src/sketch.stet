@@ -32,32 +32,21 @@ pub view LabeledSketch(scene: Scene, brief: Brief, casting: Casting) {
     (right_label_x, left_label_x)
   }
 
-  <svg
-    class="sketch"
-    viewBox={view_box(picture_height)}
-    role="img"
-    aria-label="Sketch with {casting_name(brief, casting)}"
-  >
+  <Frame height={picture_height} description={casting_name(brief, casting)}>
     <Drawing scene={scene} first={first.name} second={second.name}/>
-    <Label class="first" text={brief.first} x={first_x} part={first}/>
-    <Label class="second" text={brief.second} x={second_x} part={second}/>
-  </svg>
+    <Label class="first" lettering={in_capitals(brief.first)} x={first_x} part={first}/>
+    <Label class="second" lettering={in_capitals(brief.second)} x={second_x} part={second}/>
+  </Frame>
 }
 
 // A pin's sketch with her labels, and her caption under it.
 pub view WordedSketch(rough: Rough) {
   scene = rough.scene() else return
   labels = rough.labels()
+  height = if labels.size > 2 { picture_height + band_height } else { picture_height }
 
   <figure>
-    <svg
-      class="sketch worded"
-      viewBox={view_box(
-        if labels.size > 2 { picture_height + band_height } else { picture_height }
-      )}
-      role="img"
-      aria-label="Sketch with {labels_name(labels)}"
-    >
+    <Frame class="worded" height={height} description={labels_name(labels)}>
       // Some drawings run off their sheet, and this keeps them out of the band below.
       <svg
         y={-band_height}
@@ -70,19 +59,19 @@ pub view WordedSketch(rough: Rough) {
       for at, label in labels {
         part = scene.parts.first_where(it => it.name == label.part) else continue
         band = if at < 2 { labels[..2] } else { labels[2..] }
-        <WordedLabel
+        <Label
           class={match at {
             0 => "first"
             1 => "second"
             else => "other"
           }}
-          lines={lines_of(label.text)}
+          lettering={as_typed(label.text)}
           x={if is_leftmost(scene, band, part) { left_label_x } else { right_label_x }}
           y={if at < 2 { label_y } else { lower_label_y }}
           part={part}
         />
       }
-    </svg>
+    </Frame>
     if rough.caption() is some(caption) { <figcaption>{caption}</figcaption> }
   </figure>
 }
@@ -96,6 +85,18 @@ fn is_leftmost(scene: Scene, band: [PartLabel], part: Part) -> Bool {
 pub view PlainSketch(scene: Scene, first: Str = "", second: Str = "") {
   <svg class="sketch" viewBox="0 0 {sheet_width} {sheet_height}" aria-hidden="true">
     <Drawing scene={scene} first={first} second={second}/>
+  </svg>
+}
+
+view Frame(height: Int, description: Str, children: view(), ...svg) {
+  <svg
+    class="sketch"
+    viewBox={view_box(height)}
+    role="img"
+    aria-label="Sketch with {description}"
+    ...
+  >
+    children()
   </svg>
 }
 
@@ -117,50 +118,47 @@ view Shapes(shapes: [Shape]) {
   }
 }
 
-view Label(text: Str, x: Int, part: Part, ...g) {
+// A label's one or two lines. Each is held to its guessed width, so it can't overrun its box.
+data Lettering { lines: List<Line>, font_size: F64 }
+data Line { text: Text, width: F64 }
+
+// A result's subject is on one line, and each letter has the same room.
+fn in_capitals(text: Str) -> Lettering {
   letters = F64(max(1, text.char_count()))
   width = min(widest_label, letters * 10.5)
-  font_size = min(14.0, width / letters * 1.5)
-
-  <g class="label" ...>
-    <Pointer x={x} y={label_y} part={part}/>
-    <rect x={F64(x) - width / 2.0 - 6.0} y={label_y - 12} width={width + 12.0} height="24" rx="2"/>
-    <text
-      x={x}
-      y={label_y}
-      font-size={font_size}
-      textLength={width}
-      lengthAdjust="spacingAndGlyphs"
-    >
-      {text}
-    </text>
-  </g>
+  Lettering { lines: [Line { text, width }], font_size: min(14.0, width / letters * 1.5) }
 }
 
-// Her words keep their own capitals. Each line is held to its guessed width, so it can't overrun.
-view WordedLabel(lines: [Text], x: Int, y: Int, part: Part, ...g) {
+// A pin's words keep their own capitals, and may take two lines.
+fn as_typed(text: Str) -> Lettering {
+  lines = lines_of(text)
   ems = lines.map(line => text_width(line)).max() else 1.0
   font_size = min(if lines.size == 1 { 14.0 } else { 12.5 }, widest_label / ems)
-  (width, height) = (ems * font_size + 12.0, if lines.size == 1 { 24 } else { 34 })
+  Lettering {
+    lines: lines.map(it => Line { text: it, width: text_width(it) * font_size }),
+    font_size,
+  }
+}
+
+view Label(lettering: Lettering, x: Int, y: Int = label_y, part: Part, ...g) {
+  lines = lettering.lines
+  width = (lines.map(line => line.width).max() else panic("a label has a line")) + 12.0
+  height = if lines.size == 1 { 24 } else { 34 }
 
   <g class="label" ...>
-    <Pointer x={x} y={y} part={part}/>
+    <path d="M{x} {y}Q{x} {(y + part.y) / 2} {part.x} {part.y}"/>
+    <circle cx={part.x} cy={part.y} r="3"/>
     <rect x={F64(x) - width / 2.0} y={y - height / 2} width={width} height={height} rx="2"/>
     for at, line in lines key at {
       <text
         x={x}
         y={y + at * 14 - (lines.size - 1) * 7}
-        font-size={font_size}
-        textLength={text_width(line) * font_size}
+        font-size={lettering.font_size}
+        textLength={line.width}
         lengthAdjust="spacingAndGlyphs"
       >
-        {line}
+        {line.text}
       </text>
     }
   </g>
-}
-
-view Pointer(x: Int, y: Int, part: Part) {
-  <path d="M{x} {y}Q{x} {(y + part.y) / 2} {part.x} {part.y}"/>
-  <circle cx={part.x} cy={part.y} r="3"/>
 }
