@@ -82,13 +82,24 @@ view Page(
   edit tab: Tab = :sketches,
   edit linking: Bool = false,
 ) at "/" {
-  live given =
+  live subjects_in_address =
     (Subject { word: @first, typed: @first_typed }, Subject { word: @second, typed: @second_typed })
 
-  var shown: (Subject?, Subject?) = (none, none)
-  live meant =
-    (desk.vocabulary.read_after(@shown.0, @given.0), desk.vocabulary.read_after(@shown.1, @given.1))
-  live brief = Brief { first: @meant.0.word, second: @meant.1.word, reach: @reach.links }
+  // The two that `settle_address` last wrote there.
+  var previous_subjects: (Subject?, Subject?) = (none, none)
+
+  // The two that the fields show, and that are searched for.
+  live current_subjects = (
+    desk.vocabulary.read_keeping_previous(@previous_subjects.0, @subjects_in_address.0),
+    desk.vocabulary.read_keeping_previous(@previous_subjects.1, @subjects_in_address.1),
+  )
+
+  live brief = Brief {
+    first: @current_subjects.0.word,
+    second: @current_subjects.1.word,
+    reach: @reach.links,
+  }
+
   live metaphors = desk.metaphors_for(@brief)
 
   fn set_first(subject: Subject) { (@first, @first_typed) = (subject.word, subject.typed) }
@@ -97,12 +108,13 @@ view Page(
   // An older address doesn't say that a subject is her own, and nor does one from before its first
   // link. It has to by the time that the last link goes, or she sends the address on.
   task settle_address {
-    run while @given != @meant or @shown != (some(@meant.0), some(@meant.1))
+    run while @subjects_in_address != @current_subjects
+      or @previous_subjects != (some(@current_subjects.0), some(@current_subjects.1))
 
-    (one, other) = copy @meant
+    (one, other) = copy @current_subjects
     set_first(one)
     set_second(other)
-    @shown = (one, other)
+    @previous_subjects = (one, other)
   }
 
   var open_scene: Text? = none
@@ -135,8 +147,8 @@ view Page(
       }
       <BriefForm
         brief={@brief}
-        first={@meant.0}
-        second={@meant.1}
+        first={@current_subjects.0}
+        second={@current_subjects.1}
         is_linking={edit @linking}
         on.first={set_first(value)}
         on.second={set_second(value)}

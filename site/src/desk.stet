@@ -1,4 +1,5 @@
-// The page's state: her notebook, which is saved in the browser, and today's date.
+// The page's state: her notebook, which is saved in the browser, and today's date. The notice that
+// offers Undo is in undo_notice.stet.
 import json
 import locale
 import storage

@@ -77,7 +77,7 @@ spec fn is_true(
 }
 
 // The role's chain leads from the seat's subject to its part, by links that she hasn't struck out.
-// The ticket's four links are written out, so that a slip in `reach` can't change this too.
+// The limit of four links is written out, so that a slip in `reach` can't change this too.
 spec fn fills(web: Web, notebook: Notebook, scene: Scene?, seat: Seat, role: Role) -> Bool {
   scene is some(it)
     and role.part.name == seat.part

@@ -1,4 +1,5 @@
-// Lists everything that she has ruled out, each with a way to take it back.
+// The Notebook tab. It has the buttons that save and load a file, and lists her strikes, the scenes
+// that she has set aside and her own links, each with a way to take it back.
 import ./catalog { scene_title }
 import ./desk
 import ./file_buttons { FileButtons }

@@ -53,14 +53,14 @@ pub fn Vocabulary.read(self, given: Subject) -> Subject {
   Subject { word, typed: if word != text or @own.has(word) { text } else { "" } }
 }
 
-// `shown` is the subject that the page already has. Links that arrive later, as from a file,
-// mustn't turn it into another word, as links from "bus lane" would an unknown "bus lanes". So it's
-// kept.
-pub fn Vocabulary.read_after(self, shown: Subject?, given: Subject) -> Subject {
-  claim if shown == given { result.word == given.word } else { result == @read(given) }
+// Reads the address's subject, but never as another word if it's the `previous` one, which the page
+// already has. Links that arrive later, as from a file, mustn't change it, as links from "bus lane"
+// would an unknown "bus lanes". So it becomes a kept subject.
+pub fn Vocabulary.read_keeping_previous(self, previous: Subject?, given: Subject) -> Subject {
+  claim if previous == given { result.word == given.word } else { result == @read(given) }
 
   meant = @read(given)
-  if shown == given and meant.word != given.word {
+  if previous == given and meant.word != given.word {
     Subject { ..given, typed: given.word }
   } else {
     meant

@@ -1,4 +1,4 @@
-// The phrases that several parts of the page share.
+// Puts links, castings, notices and the text that she copies into words, apart from any view.
 import locale
 import time { Date }
 import ./casting { Casting, Role }
