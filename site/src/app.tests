@@ -1,6 +1,7 @@
 import test_tabs { BrowserTab, css, open_tab, wait }
 import ./page_helpers {
-  boat, dike, eggs, enter_subject, house_of_cards, tightrope, titles, top_chain, watering_can,
+  boat, dike, eggs, enter_subject, house_of_cards, link_on, open_pitch, pin_cards, pin_field,
+  tightrope, titles, top_chain, watering_can,
 }
 
 with test_tabs
@@ -11,6 +12,27 @@ test "the page opens on a budget and a flood, with both chains shown" {
   expect top_chain(tab, "first") == ["budget", "deficit", "the leak"]
   expect top_chain(tab, "second") == ["flood", "the sea"]
   expect tab.texts(css(".facts"))[0] == "No. 1 · Saying · 3 links"
+}
+
+test "the example in README.md runs as it's shown" {
+  tab = open_tab("/")
+  expect titles(tab).size == 20 and titles(tab)[0] == boat
+  tab.click(link_on(boat, "budget – deficit"))
+  expect titles(tab)[0] == boat and top_chain(tab, "first") == ["budget", "afloat", "the boat"]
+  pin_cards(tab, [boat])
+  tab.type(pin_field(1, "Label for the boat"), "City Hall")
+  tab.type(pin_field(1, "Caption"), "Keep bailing!")
+  open_pitch(tab)
+  tab.click("Copy as text")
+  expect tab.copied() == """
+    Roughs for budget and flood
+
+    1. Bailing out a leaking boat
+    Sketch with the boat labeled “City Hall”, the sea labeled “flood”.
+    Caption: Keep bailing!
+    budget → afloat → the boat
+    flood → the sea
+    """
 }
 
 test "a known subject counts as it's typed, and is kept in the address" {
