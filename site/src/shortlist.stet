@@ -59,10 +59,11 @@ pub fn Shortlist.apply(edit self, change: PinChange) {
 }
 
 pub fn Shortlist.is_well_formed(self) -> Bool {
-  @entries.all(
-    (pin, entry) => pin.is_well_formed() and is_time(entry.turn) and entry.words.are_within_limits()
-  ) and @last_turns.all((_, turn) => is_time(turn))
+  @entries.all((pin, entry) => pin.is_well_formed() and entry.is_well_formed())
+    and @last_turns.all((_, turn) => is_time(turn))
 }
+
+fn Entry.is_well_formed(self) -> Bool { is_time(@turn) and @words.are_within_limits() }
 
 // A turn that's far larger than any time could leave no later one for her next pin.
 fn is_time(turn: Int) -> Bool { turn >= 0 and Moment.checked_from_ms(turn) is not none }
