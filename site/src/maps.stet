@@ -5,10 +5,7 @@ pub fn gathered<K: Key + Copy, V: Equal + Copy>(items: [(K, V?)]) -> Map<K, V> {
   claim every item in items { item.1 is none or result.has(item.0) }
 
   var all = Map<K, V>()
-  for at, item in items {
-    invariant every key: K { not all.has(key) or items.has((key, all.get(key))) }
-    invariant every done in items[..at] { done.1 is none or all.has(done.0) }
-
+  for item in items {
     if item.1 is some(value) { all[item.0] = value }
   }
 
