@@ -1,6 +1,6 @@
 // Merges the parts of two notebooks, `mine` and `theirs`, that both began as `base`.
 import time { Date }
-import ./maps { gathered }
+import ./gathering { gathered }
 import ./notebook { Own, Rest, has_word }
 import ./pins { Pin }
 import ./shortlist { Entries, Entry }

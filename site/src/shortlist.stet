@@ -1,6 +1,6 @@
 // Her pins, which are part of the notebook. Only the functions here can change them.
 import json { Json }
-import ./maps { gathered }
+import ./gathering { gathered }
 import ./merging { is_entry_merged, merged_entries }
 import ./pins { Pair, Pin }
 import ./words { Spot, Words, is_blank }

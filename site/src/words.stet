@@ -1,6 +1,6 @@
 // What she has written on one pin.
 import unicode
-import ./maps { gathered }
+import ./gathering { gathered }
 
 pub const label_length = 30
 pub const caption_length = 140
